@@ -1,0 +1,76 @@
+// Parses the files in which Linux describes a thread. Each parser returns none for text that
+// doesn't have the kernel's format.
+
+// Linux doesn't tell a thread that's running from one that's queued to run, so both are busy.
+pub type State = busy | asleep | stopped | ended
+
+// What the scheduler has counted since the thread began.
+pub data Counters {
+  ran: Duration,
+  waited: Duration,  // The time spent ready to run, without a processor.
+}
+
+pub data ProcessorRange { first: u32, last: u32 } where first <= last
+
+// Parses a `stat` file, which begins "ID (NAME) STATE". The name may hold any bytes, even ")".
+pub fn parse_state(stat: [u8]) -> State? {
+  name_end = try stat.find_last(')')
+  match try stat.get(name_end + 2) {
+    'R' => :busy
+    'T' | 't' => :stopped
+    'Z' | 'X' | 'x' => :ended
+    'S' | 'D' | 'I' | 'P' | 'K' | 'W' => :asleep
+    else => none
+  }
+}
+
+pub fn parse_name(stat: [u8]) -> Text? {
+  name = try stat.slice((try stat.find('(')) + 1, try stat.find_last(')'))
+  name.utf8_lossy()
+}
+
+// Parses a `schedstat` file, which is "RAN WAITED TIMESLICES".
+pub fn parse_counters(schedstat: [u8]) -> Counters? {
+  (ran, rest) = schedstat.cut(' ')
+  (waited, _) = (try rest).cut(' ')
+  Counters { ran: try parse_nanoseconds(ran), waited: try parse_nanoseconds(waited) }
+}
+
+fn parse_nanoseconds(digits: [u8]) -> Duration? {
+  Duration.checked_from_micros(try Int.of((try digits.to_u64()) / 1000))
+}
+
+// Parses a list such as "0-3,8".
+pub fn parse_processors(list: [u8]) -> List<ProcessorRange>? {
+  var ranges = List<ProcessorRange>()
+  for item in list.trim().split(',') {
+    (low, high) = item.cut('-')
+    first = try u32.of(try low.to_u64())
+    last = try u32.of(try (high else low).to_u64())
+    if first > last { return none }
+    ranges.push(ProcessorRange { first, last })
+  }
+
+  ranges
+}
+
+// Returns the processors that a `status` file allows its thread to use.
+pub fn parse_affinity(status: [u8]) -> List<ProcessorRange>? {
+  parse_processors(try status_field(status, "Cpus_allowed_list:"))
+}
+
+// Returns the process that a `status` file's thread belongs to.
+pub fn parse_process_id(status: [u8]) -> Int? { (try status_field(status, "Tgid:")).to_int() }
+
+fn status_field(status: [u8], label: Str) -> [u8]? {
+  for line in status.split('\n') {
+    if line.strip_prefix(label) is some(value) { return value.trim() }
+  }
+
+  none
+}
+
+// An affinity can name processors that are offline or were never fitted, and those don't count.
+pub fn count_usable(allowed: [ProcessorRange], online: [ProcessorRange]) -> Int {
+  allowed.sum(a => online.sum(b => max(Int(min(a.last, b.last)) - max(a.first, b.first) + 1, 0)))
+}

@@ -1,0 +1,43 @@
+test "reads a thread's state and name" {
+  expect parse_state("71 (encoder) R 1 71 71 0 -1") == :busy
+  expect parse_state("71 (encoder) {each("S", "D")} 1") == :asleep
+  expect parse_state("71 (encoder) {each("T", "t")} 1") == :stopped
+  expect parse_state("71 (encoder) Z 1") == :ended
+  expect parse_name("71 (encoder) R 1") == "encoder"
+}
+
+test "a name can't pass for a state" (name: List<u8>) {
+  stat = concat(["71 (", name, ") R (x) S 1 71"])
+  expect parse_state(stat) == :asleep
+  expect parse_name(stat) == concat([name, ") R (x"]).utf8_lossy()
+}
+
+test "reads the scheduler's counters" {
+  expect parse_counters("2500000000 43650 12\n") == Counters { ran: 2.5s, waited: 43us }
+  expect parse_counters(each("", "12", "-1 0 0", "1 x 0")) is none
+}
+
+fn usable(allowed: Str, online: Str) -> Int? {
+  status = "Name:\tCpus_allowed_list:\nCpus_allowed:\tf\nCpus_allowed_list:\t{allowed}\n"
+  count_usable(try parse_affinity(status), try parse_processors(online))
+}
+
+test "counts only the allowed processors that are online" {
+  expect usable("0-3", "0-3\n") == 4
+  expect usable("2", "0-3\n") == 1
+  expect usable("0-127", "0\n") == 1
+  expect usable("0,2-5,9", "0-2,5-7\n") == 3
+  expect usable(each("", "3-1", "1-", "a"), "0-3\n") is none
+}
+
+test "finds a thread's process" {
+  expect parse_process_id("Name:\tx\nTgid:\t70\nPid:\t71\n") == 70
+}
+
+test "no bytes make a parser panic" (bytes: List<u8>) {
+  _ = parse_state(bytes)
+  _ = parse_name(bytes)
+  _ = parse_counters(bytes)
+  _ = parse_processors(bytes)
+  _ = parse_affinity(bytes)
+}
