@@ -1,0 +1,107 @@
+// Reads a live process through /proc. Any thread may end at any moment, which is never a failure.
+import io
+import ./procfs { Counters, ProcessorRange, State }
+
+pub type Failure = no_such_process(Int) | unreadable(io.Error) | malformed(Text)
+
+// The open stat file stays tied to the process, even if another one is later given its id.
+pub type Process { pub readonly id: Int, stat: io.File, online: List<ProcessorRange> }
+
+// A thread's files, which are kept open so that a sample costs only a read.
+pub type Probe {
+  pub readonly id: Int,
+  stat: io.File,
+  schedstat: io.File,
+  buffer: [u8; 128] = [0; 128],  // This holds all of schedstat, and stat well past the state.
+}
+
+// `id` may be that of any thread in the process.
+pub fn Process.open(id: Int) -> Process {
+  {
+    status = io.read("/proc/{id}/status") catch io.Error { reason: :missing, .. } {
+      fail Failure.no_such_process(id)
+    }
+
+    leader = procfs.parse_process_id(status) else fail Failure.malformed("/proc/{id}/status")
+    online = procfs.parse_processors(io.read("/sys/devices/system/cpu/online"))
+      else fail Failure.malformed("the list of online processors")
+    Process { id: leader, stat: io.open("/proc/{leader}/task/{leader}/stat"), online }
+  } catch io.Error(e) {
+    fail Failure.unreadable(e)
+  }
+}
+
+// Returns no ids once the process has gone.
+pub fn Process.thread_ids(self) -> List<Int> {
+  _ = @stat.read_exact(0, 1) catch e {
+    if e.reason is :other { return [] }  // This is "no such process".
+    fail Failure.unreadable(e)
+  }
+
+  names = io.list_names("/proc/{@id}/task") catch e {
+    @expect_gone(@id, e)
+    return []
+  }
+
+  names.filter_map(name => name.to_int()).sorted()
+}
+
+// This and the functions below return none, or :ended, for a thread that has gone.
+pub fn Process.probe(self, id: Int) -> Probe? {
+  Probe {
+    id,
+    stat: io.open(@path(id, "stat")),
+    schedstat: io.open(@path(id, "schedstat")),
+  } catch e {
+    @expect_gone(id, e)
+    none
+  }
+}
+
+pub fn Process.state(self, edit probe: Probe) -> State {
+  size = probe.stat.read_at(0, edit probe.buffer) catch e {
+    @expect_gone(probe.id, e)
+    return :ended
+  }
+
+  procfs.parse_state(probe.buffer[..size]) else fail Failure.malformed(probe.stat.name)
+}
+
+pub fn Process.counters(self, edit probe: Probe) -> Counters? {
+  size = probe.schedstat.read_at(0, edit probe.buffer) catch e {
+    @expect_gone(probe.id, e)
+    return none
+  }
+
+  procfs.parse_counters(probe.buffer[..size]) else fail Failure.malformed(probe.schedstat.name)
+}
+
+pub fn Process.name(self, id: Int) -> Text? {
+  procfs.parse_name(try @read(id, "stat")) else fail Failure.malformed("/proc/{@id}/task/{id}/stat")
+}
+
+pub fn Process.usable_processors(self, id: Int) -> Int? {
+  allowed = procfs.parse_affinity(try @read(id, "status"))
+    else fail Failure.malformed("/proc/{@id}/task/{id}/status")
+  procfs.count_usable(allowed, @online)
+}
+
+fn Process.path(self, id: Int, file: Str) -> Path { "/proc/{@id}/task/{id}/{file}" }
+
+fn Process.read(self, id: Int, file: Str) -> List<u8>? {
+  io.read(@path(id, file)) catch e {
+    @expect_gone(id, e)
+    none
+  }
+}
+
+// Passes the error on, unless the thread's end explains it. The kernel's "no such process" arrives
+// as :other, like any unusual error, so the reason alone can't say.
+fn Process.expect_gone(self, id: Int, error: io.Error) {
+  is_there = io.exists(@path(id, "stat")) catch e {
+    if e.reason is not :other { fail Failure.unreadable(e) }
+    false
+  }
+
+  if is_there { fail Failure.unreadable(error) }
+}

@@ -1,0 +1,51 @@
+// What was seen of a process. The watch is cut into windows, and every later judgment is made
+// window by window, so that a program whose behavior changes isn't judged by its average.
+
+pub data Recording { windows: List<Window> = [], threads: List<Thread> = [] }
+
+pub data Window { length: Duration, samples: Size }
+
+pub data Thread {
+  id: Int,
+  name: Text,
+  fewest_processors: Int,  // The fewest that it was allowed to use, whenever that was read.
+  activity: Map<Size, Activity> = Map(),  // By window. It leaves out those with nothing to record.
+}
+
+// What one thread did in one window.
+pub data Activity {
+  busy: List<Size>,  // The window's samples in which it was busy, in order.
+  ran: Duration,
+  waited: Duration,
+}
+
+pub fn Recording.length(self) -> Duration {
+  var total = 0s
+  for window in @windows { total += window.length }
+  total
+}
+
+pub fn Recording.samples(self) -> Int { @windows.sum(window => window.samples) }
+
+pub fn Thread.busy_samples(self) -> Int {
+  var total = 0
+  for _, activity in @activity { total += activity.busy.size }
+  total
+}
+
+pub fn Thread.ran(self) -> Duration {
+  var total = 0s
+  for _, activity in @activity { total += activity.ran }
+  total
+}
+
+pub fn Thread.waited(self) -> Duration {
+  var total = 0s
+  for _, activity in @activity { total += activity.waited }
+  total
+}
+
+// Returns how many processors it takes to run for `ran` in a time of `length`.
+pub fn processors(ran: Duration, length: Duration) -> F64 {
+  ran.float_seconds() / length.float_seconds()
+}

@@ -1,0 +1,139 @@
+// Samples a process's threads at irregular intervals, to make a Recording.
+import sockets { SignalQueue }
+import tasks
+import ./process { Probe, Process }
+import ./procfs { Counters, State }
+import ./recording { Activity, Recording, Thread, Window }
+
+pub data Schedule { length: Duration, window: Duration, mean_gap: Duration }
+
+pub type Ending = finished | process_ended | interrupted
+
+// A live thread, and what has been seen of it in the current window.
+type Watched {
+  probe: Probe,
+  index: Size,  // Its position among the recording's threads.
+  at_window_start: Counters,
+  latest: Counters,
+  state: State = :asleep,
+  busy: List<Size> = [],
+  was_idle: Bool = false,
+}
+
+type Sampler { process: read Process, watched: List<Watched> = [], recording: Recording }
+
+// Any signal in the queue ends the watch early.
+pub fn record(process: Process, schedule: Schedule, signals: SignalQueue) -> (Recording, Ending) {
+  var sampler = Sampler { process, recording: Recording {} }
+  deadline = Clock.monotonic() + schedule.length
+  loop {
+    sampler.find_new_threads()
+    if sampler.watched.is_empty() { return (sampler.recording, :process_ended) }
+
+    window_end = min(Clock.monotonic() + schedule.window, deadline)
+    is_interrupted = sampler.record_window(window_end, schedule.mean_gap, signals)
+    if is_interrupted { return (sampler.recording, :interrupted) }
+    if Clock.monotonic() >= deadline { return (sampler.recording, :finished) }
+  }
+}
+
+fn Sampler.find_new_threads(edit self) {
+  known = Set.of(@watched.map(thread => thread.probe.id))
+  for id in @process.thread_ids() {
+    if known.has(id) { continue }
+    var probe = @process.probe(id) else continue
+    if @process.state(edit probe) is :ended { continue }
+    name = @process.name(id) else continue
+    fewest_processors = @process.usable_processors(id) else continue
+    counters = @process.counters(edit probe) else continue
+
+    index = @recording.threads.size
+    @recording.threads.push(Thread { id, name, fewest_processors })
+    @watched.push(Watched { probe, index, at_window_start: counters, latest: counters })
+  }
+}
+
+// Returns whether a signal cut the window short.
+fn Sampler.record_window(
+  edit self,
+  end: MonotonicTime,
+  mean_gap: Duration,
+  signals: SignalQueue,
+) -> Bool {
+  start = Clock.monotonic()
+  var samples: Size = 0
+  loop {
+    is_interrupted = pause(random_gap(mean_gap), signals)
+    @take_sample(samples)
+    samples += 1
+
+    now = Clock.monotonic()
+    if is_interrupted or now >= end or @watched.all(thread => thread.state is :ended) {
+      @close_window(Window { length: now - start, samples })
+      return is_interrupted
+    }
+  }
+}
+
+// Exponential gaps make every instant equally likely to be sampled, so the samples can't fall into
+// step with a program that has a rhythm of its own.
+fn random_gap(mean: Duration) -> Duration {
+  steps = 1 << 32
+  uniform = F64(Random.below(steps) + 1) / F64(steps)
+  Duration.from_float_seconds(-uniform.ln() * mean.float_seconds()) else forever
+}
+
+// Returns whether a signal came. A wait of over a millisecond is rounded up to whole ones, so the
+// fraction is slept separately.
+fn pause(gap: Duration, signals: SignalQueue) -> Bool {
+  whole = gap.round_down(1ms)
+  signals.next(wait: whole) is not none or tasks.sleep(gap - whole) is not :woke
+}
+
+fn Sampler.take_sample(edit self, sample: Size) {
+  // The states are read back to back, since a lock that changes hands between two reads makes both
+  // threads look busy at once.
+  for edit thread in @watched {
+    if thread.state is not :ended { thread.state = @process.state(edit thread.probe) }
+  }
+
+  for edit thread in @watched {
+    if thread.state is :ended { continue }
+    if thread.state is :busy { thread.busy.push(sample) }
+
+    // Counters go back when another thread takes over this id, by calling exec.
+    match @process.counters(edit thread.probe) {
+      some(now) if now.ran >= thread.latest.ran and now.waited >= thread.latest.waited =>
+        thread.latest = now
+      else => thread.state = :ended
+    }
+  }
+}
+
+fn Sampler.close_window(edit self, window: Window) {
+  for edit thread in @watched {
+    activity = Activity {
+      busy: replace(edit thread.busy, []),
+      ran: thread.latest.ran - thread.at_window_start.ran,
+      waited: thread.latest.waited - thread.at_window_start.waited,
+    }
+
+    thread.at_window_start = thread.latest
+    thread.was_idle = activity.busy.is_empty() and activity.ran == 0s and activity.waited == 0s
+
+    edit recorded = @recording.threads[thread.index]
+    if not thread.was_idle { recorded.activity[@recording.windows.size] = activity }
+    if thread.state is :ended { continue }
+    if @process.usable_processors(thread.probe.id) is some(count) {
+      recorded.fewest_processors = min(recorded.fewest_processors, count)
+    }
+
+    if @process.name(thread.probe.id) is some(name) { recorded.name = name }
+  }
+
+  @recording.windows.push(window)
+  @watched.retain(thread => thread.state is not :ended)
+
+  // Working threads go side by side, so that idle ones don't lengthen the time between their reads.
+  @watched.sort_by(thread => thread.was_idle)
+}
