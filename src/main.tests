@@ -27,8 +27,21 @@ test "lists each thread, given the id of any of them" with scenarios {
     add_thread(71, "red\u{1b}[31m", "R")
     output = run_command("{each(70, 71)} --for 1s").stdout
     expect output.starts_with("Watched process 70 for 1.0 s: 2 threads used ")
-    expect output.contains("    70  audio       0%   0%      0%     4")
-    expect output.contains("    71  red\u{fffd}[31m  100%   0%      0%     4")
+    expect output.contains("    70  audio       0%   0%      0%     4  seldom busy\n")
+    expect output.contains("    71  red\u{fffd}[31m  100%   0%    100%     4  mostly waiting")
+  })
+}
+
+test "a thread that's pinned for part of the watch is confined" with scenarios {
+  with_process(() => {
+    add_thread(71, "worker", "R")
+    command = start_command("70 --for 3s")
+    _ = tasks.sleep(1s)
+    write_status(71, "3-7")  // Only processor 3 is online.
+    _ = tasks.sleep(1s)
+    write_status(71, "0-7")
+    expect command.wait_for_exit(2s) == 0
+    expect command.stdout().contains("1  confined to one processor")
   })
 }
 

@@ -3,6 +3,7 @@ import printf
 import unicode
 import ./recording { Recording, Thread, processors }
 import ./sampler { Ending }
+import ./standing { Standing }
 
 pub fn write(process_id: Int, recording: Recording, ending: Ending) -> Text {
   [summary(process_id, recording, ending), thread_table(recording)].join("\n")
@@ -26,9 +27,9 @@ table why_it_ended(ending: Ending) -> Str {
 }
 
 fn thread_table(recording: Recording) -> Text {
-  var rows: List<List<Text>> = [["THREAD", "NAME", "BUSY", "RAN", "QUEUED", "CPUS"]]
+  var rows: List<List<Text>> = [["THREAD", "NAME", "BUSY", "RAN", "QUEUED", "CPUS", "FINDING"]]
   rows.append(recording.threads.map(thread => thread_row(recording, thread)))
-  unicode.format_table(rows, [:right, :left, :right, :right, :right, :right])
+  unicode.format_table(rows, [:right, :left, :right, :right, :right, :right, :left])
 }
 
 fn thread_row(recording: Recording, thread: Thread) -> List<Text> {
@@ -37,9 +38,17 @@ fn thread_row(recording: Recording, thread: Thread) -> List<Text> {
     printf.replace_control_chars(thread.name),
     percent(F64(thread.busy_samples()) / F64(recording.samples())),
     percent(processors(thread.ran(), recording.length())),
-    percent(processors(thread.waited(), recording.length())),
+    percent(processors(standing.time_queued(recording, thread), recording.length())),
     "{thread.fewest_processors}",
+    describe_standing(standing.of(recording, thread)),
   ]
+}
+
+table describe_standing(of: Standing) -> Str {
+  :candidate   => "working"
+  :confined    => "confined to one processor"
+  :starved     => "mostly waiting for a processor"
+  :seldom_busy => "seldom busy"
 }
 
 fn percent(share: F64) -> Text { "{(share * 100.0).to_fixed(0)}%" }

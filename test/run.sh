@@ -1,16 +1,49 @@
 #!/bin/sh
-# Runs the built program, $PROGRAM, on real processes.
+# Runs the built program, $PROGRAM, on real processes. The cases run one after another, and in one
+# script, so that they don't compete for processors.
 set -eu
 
-expect_text() {
-  grep -qE -- "$1" out || { echo "expected '$1', but got:"; cat out; exit 1; }
+if ! command -v cc > /dev/null || [ "$(nproc)" -lt 4 ]; then
+  echo "this needs a C compiler and four processors" > "$SKIP_FILE"
+  exit 0
+fi
+cc -O1 -pthread "$(dirname "$0")/workload.c" -o workload
+
+# watch TIME KIND THREADS WORK_US REST_US leaves the report in the file out.
+watch() {
+  length=$1
+  shift
+  ./workload "$@" &
+  workload=$!
+  sleep 0.3
+  code=0
+  "$PROGRAM" "$workload" --for "$length" > out || code=$?
+  kill "$workload"
+  wait "$workload" 2> /dev/null || true
+  [ "$code" = 0 ]
 }
+
+# expect COUNT PATTERN checks how many lines of the report match.
+expect() {
+  [ "$(grep -cE -- "$2" out)" = "$1" ] || { echo "expected $1 of '$2' in:"; cat out; exit 1; }
+}
+
+watch 2s pinned 4 1000 100
+expect 4 'worker .* confined to one processor'
+
+crowd=$(($(nproc) * 4))
+watch 2s free "$crowd" 1000 0
+expect "$crowd" 'worker .* mostly waiting for a processor'
+
+# Threads that end while they're being read aren't an error.
+watch 3s churn 3 100 0
+expect 1 '^Watched process [0-9]+ for 3\.[0-9] s: '
 
 sleep 1 &
 "$PROGRAM" $! > out
-expect_text 'until it ended: 1 thread'
+expect 1 'until it ended: 1 thread '
 
 code=0
 "$PROGRAM" 99999999 2> out || code=$?
 [ "$code" = 2 ]
-expect_text 'no running process'
+expect 1 'no running process'

@@ -1,0 +1,28 @@
+import ./made_up
+
+// One thread, which is busy for half of one window.
+fn standing_after(change: fn(edit Thread)) -> Standing {
+  var recording = made_up.record(1, 1, (_, sample) => sample % 2 == 0)
+  change(edit recording.threads[0])
+  of(recording, recording.threads[0])
+}
+
+test "a thread with one processor is confined" {
+  expect standing_after((edit thread) => thread.fewest_processors = 1) == :confined
+  expect standing_after((edit thread) => thread.fewest_processors = 2) == :candidate
+}
+
+test "a thread that waits for longer than it runs is starved" {
+  expect standing_after((edit thread) => thread.activity[0].waited = 251ms) == :starved
+  expect standing_after((edit thread) => thread.activity[0].waited = 250ms) == :candidate
+}
+
+test "a thread is starved if it's busy without running, though no wait was counted" {
+  expect standing_after((edit thread) => thread.activity[0].ran = 124ms) == :starved
+  expect standing_after((edit thread) => thread.activity[0].ran = 125ms) == :candidate
+}
+
+test "a thread has to be seen busy ten times" {
+  expect standing_after((edit thread) => thread.activity[0].busy.truncate(9)) == :seldom_busy
+  expect standing_after((edit thread) => thread.activity[0].busy.truncate(10)) == :candidate
+}

@@ -1,0 +1,87 @@
+// workload KIND THREADS WORK_US REST_US
+//
+// Starts threads whose behavior is known, for test/run.sh to watch. Each repeats WORK_US of
+// computation and REST_US of sleep, on average, and the process ends by itself after a minute.
+//
+//   lock       they work while holding one mutex
+//   two-locks  the even threads share one mutex, and the odd threads another
+//   part       like lock, but they compute for REST_US outside the mutex, and never sleep
+//   pinned     like lock, on one processor
+//   free       they share nothing
+//   phases     each works alone for 400 ms, while the others keep waking to check the time
+//   churn      each keeps starting threads that end at once
+#define _GNU_SOURCE
+#include <pthread.h>
+#include <sched.h>
+#include <stdlib.h>
+#include <string.h>
+#include <time.h>
+#include <unistd.h>
+
+static const char *kind;
+static long threads, work_us, rest_us;
+static pthread_mutex_t locks[2] = {PTHREAD_MUTEX_INITIALIZER, PTHREAD_MUTEX_INITIALIZER};
+
+static int is(const char *name) { return strcmp(kind, name) == 0; }
+
+static long micros(clockid_t clock) {
+  struct timespec now;
+  clock_gettime(clock, &now);
+  return now.tv_sec * 1000000 + now.tv_nsec / 1000;
+}
+
+static void compute(long us) {
+  long end = micros(CLOCK_THREAD_CPUTIME_ID) + us;
+  while (micros(CLOCK_THREAD_CPUTIME_ID) < end) {
+    for (volatile int i = 0; i < 500; i++) {}
+  }
+}
+
+static void *brief(void *us) {
+  compute((long)us);
+  return NULL;
+}
+
+static void *worker(void *argument) {
+  long number = (long)argument;
+  unsigned seed = number * 7919 + 1;
+  pthread_mutex_t *lock = &locks[is("two-locks") ? number % 2 : 0];
+  pthread_setname_np(pthread_self(), "worker");
+  for (;;) {
+    long work = work_us / 2 + rand_r(&seed) % (work_us + 1);
+    long rest = rest_us / 2 + rand_r(&seed) % (rest_us + 1);
+    if (is("free")) {
+      compute(work);
+    } else if (is("phases")) {
+      while (micros(CLOCK_MONOTONIC) / 400000 % threads == number) compute(work);
+    } else if (is("churn")) {
+      pthread_t child;
+      if (pthread_create(&child, NULL, brief, (void *)work) == 0) pthread_join(child, NULL);
+    } else {
+      pthread_mutex_lock(lock);
+      compute(work);
+      pthread_mutex_unlock(lock);
+    }
+    if (is("part")) compute(rest);
+    else if (rest > 0) usleep(rest);
+  }
+}
+
+int main(int count, char **arguments) {
+  if (count != 5) return 2;
+  kind = arguments[1];
+  threads = atol(arguments[2]);
+  work_us = atol(arguments[3]);
+  rest_us = atol(arguments[4]);
+  if (is("pinned")) {
+    cpu_set_t one;
+    CPU_ZERO(&one);
+    CPU_SET(sched_getcpu(), &one);
+    if (sched_setaffinity(0, sizeof one, &one) != 0) return 1;
+  }
+  for (long number = 0; number < threads; number++) {
+    pthread_t thread;
+    if (pthread_create(&thread, NULL, worker, (void *)number) != 0) return 1;
+  }
+  sleep(60);
+}
