@@ -1,0 +1,45 @@
+const samples = 8
+
+fn busy_samples(bits: u8) -> List<Size> {
+  var busy = List<Size>()
+  for sample in 0..samples {
+    if ((bits >> sample) & 1) == 1 { busy.push(sample) }
+  }
+
+  busy
+}
+
+fn together_after(first: [Size], second: [Size], rotation: Int) -> Size {
+  second.count(sample => first.has((sample + rotation) % samples))
+}
+
+test "the bound is never below the exact share of rotations" (bits: [(u8, u8); 3]) {
+  windows = bits.map(((a, b)) => (busy_samples(a), busy_samples(b)))
+  var overlaps = List<Overlap>(), totals: List<Int> = [0]
+  for (first, second) in windows {
+    overlaps.push(Overlap { samples, first, second, together: together_after(first, second, 0) })
+
+    var next = List<Int>()
+    for total in totals {
+      for rotation in 0..samples { next.push(total + together_after(first, second, rotation)) }
+    }
+
+    totals = next
+  }
+
+  exact = F64(totals.count(total => total <= totals[0])) / F64(totals.size)
+  expect exact - 1e-12 <= of_so_little(overlaps) <= 1.0
+}
+
+fn chance_apart(first: u8, second: u8, windows: Size) -> F64 {
+  (a, b) = (busy_samples(first), busy_samples(second))
+  of_so_little(List.filled(windows, Overlap { samples, first: a, second: b, together: 0 }))
+}
+
+test "with no overlap at all, the bound is the exact chance" {
+  // One rotation in 8 fits these together, and 7 in 8 keep two single samples apart.
+  expect (chance_apart(0b0001_1011, 0b1110_0100, 3) - 1.0 / 512.0).abs() < 1e-6
+  expect (chance_apart(0b0000_0001, 0b0001_0000, 2) - 49.0 / 64.0).abs() < 1e-6
+}
+
+test "no windows are no evidence" { expect of_so_little([]) == 1.0 }
