@@ -1,4 +1,5 @@
 // Makes up recordings whose truth is known.
+import random { Rng }
 import ./recording { Activity, Recording, Thread, Window }
 
 pub const window_samples = 250
@@ -26,4 +27,25 @@ pub fn record(threads: Size, windows: Size, is_busy: fn(Int, Int) -> Bool) -> Re
   }
 
   recording
+}
+
+// Returns who holds a lock at each sample, when it goes to a random thread after each `hold`.
+pub fn holders(edit rng: Rng, threads: Int, hold: Size, windows: Size) -> List<Int> {
+  var holders = List<Int>()
+  while holders.size < windows * window_samples { holders.grow_by(hold, rng.below(threads)) }
+  holders
+}
+
+// Returns when a thread that ignores all others is busy. Its bursts last `burst` samples on
+// average, and it's busy for `share` of the time, which is at most a half.
+pub fn loner(edit rng: Rng, share: F64, burst: F64, windows: Size) -> List<Bool> {
+  var states = List<Bool>(), is_busy = rng.chance(share)
+  for _ in 0..windows * window_samples {
+    states.push(is_busy)
+    if rng.chance(if is_busy { 1.0 / burst } else { share / (1.0 - share) / burst }) {
+      is_busy = not is_busy
+    }
+  }
+
+  states
 }
