@@ -1,0 +1,50 @@
+import ./made_up
+
+// Two threads split every 100 samples evenly, and the second also takes `extra` of the first one's.
+fn with_overlap(extra: Int) -> Usage {
+  recording = made_up.record(2, 4, (thread, sample) => {
+    if thread == 0 { sample % 100 < 50 } else { sample % 100 >= 50 - extra }
+  })
+
+  measure(recording, [0, 1])
+}
+
+test "threads that never overlap do nothing in parallel, and one is enough" {
+  usage = with_overlap(0)
+  expect usage
+    == Usage { length: 2s, length_near_one: 2s, ran: 2s, samples: 1000, busy_samples: 1000 }
+  expect usage.parallel_share() == 0.0
+  expect usage.threads_worth_keeping(2) == 1
+}
+
+test "a second thread is worth keeping once it adds a tenth" {
+  expect with_overlap(9).threads_worth_keeping(8) == 1
+  expect with_overlap(11).threads_worth_keeping(8) == 2
+  expect (with_overlap(25).parallel_share() - 0.2).abs() < 1e-9
+}
+
+test "time in which nobody is busy doesn't hide parallel work" {
+  usage = Usage { length: 1s, ran: 1s, samples: 100, busy_samples: 80 }
+  expect usage.speedup() == 1.25
+}
+
+// Two threads together use `busy[window]` hundredths of a processor in each window.
+fn is_near_one_with(busy: [Int]) -> Bool {
+  recording = made_up.record(2, busy.size, (_, sample) => sample % 50 * 4 < busy[sample / 250])
+  measure(recording, [0, 1]).stays_near_one()
+}
+
+test "near one is from 0.7 to 1.4 processors" {
+  expect is_near_one_with([each(72, 100, 140)])
+  expect not is_near_one_with([each(0, 68, 144, 200)])
+}
+
+test "an average of one processor isn't enough, unless it stays there" {
+  expect not is_near_one_with([20, 180, 20, 180])
+  expect not is_near_one_with([100, 100, 40, 160])
+  expect is_near_one_with([100, 100, 100, 40])
+}
+
+test "windows in which the threads are idle don't count" {
+  expect is_near_one_with([0, 0, 0, 100, 100, 0])
+}
