@@ -1,0 +1,75 @@
+import random
+import ./made_up
+
+fn groups_in(recording: Recording) -> List<List<Size>> {
+  analyze(recording).groups.map(group => group.members)
+}
+
+fn behind_one_lock(threads: Size) -> Recording {
+  var rng = random.new(1)
+  holders = made_up.holders(edit rng, threads, 1, 20)
+  made_up.record(threads, 20, (thread, sample) => holders[sample] == thread)
+}
+
+test "eight threads behind one lock are one group" {
+  expect groups_in(behind_one_lock(8)) == [[0, 1, 2, 3, 4, 5, 6, 7]]
+}
+
+test "two locks make two groups, and a free thread joins neither" {
+  var rng = random.new(each(0..3))
+  small = made_up.holders(edit rng, 2, 2, 20)
+  large = made_up.holders(edit rng, 4, 2, 20)
+  free = made_up.loner(edit rng, 0.3, 3.0, 20)
+  recording = made_up.record(7, 20, (thread, sample) => {
+    if thread == 6 { free[sample] } else { small[sample] == thread or large[sample] + 2 == thread }
+  })
+
+  expect groups_in(recording) == [[2, 3, 4, 5], [0, 1]]
+}
+
+test "a confined thread and a starved one are left out, though they take turns with the rest" {
+  var recording = behind_one_lock(8)
+  recording.threads[2].fewest_processors = 1
+  recording.threads[5].activity[0].waited = 5s
+  expect groups_in(recording) == [[0, 1, 3, 4, 6, 7]]
+}
+
+test "a rival's rival isn't in the group" {
+  // Thread 0 takes turns with 1 and with 2, but those two work together.
+  var rng = random.new(1)
+  holders = made_up.holders(edit rng, 2, 1, 20)
+  recording = made_up.record(3, 20, (thread, sample) => holders[sample] == min(thread, 1))
+  expect groups_in(recording) == [[0, 1]]
+}
+
+test "rivals that use much less than one processor aren't a group" {
+  var recording = behind_one_lock(8)
+  recording.threads.truncate(4)
+  expect are_rivals(analyze(recording).pairs, 0, 3)
+  expect groups_in(recording).is_empty()
+}
+
+test "too many threads for the samples aren't a group" {
+  expect groups_in(behind_one_lock(40)).is_empty()
+}
+
+test "eight unrelated threads that add up to one processor aren't a group" {
+  var rng = random.new(each(0..10))
+  burst = each(2.0, 10.0, 50.0)
+  states = List.filled_by(8, _ => made_up.loner(edit rng, 0.125, burst, 20))
+  expect groups_in(made_up.record(8, 20, (thread, sample) => states[thread][sample])).is_empty()
+}
+
+test "a pool that follows another is a group of its own" {
+  var rng = random.new(1)
+  holders = made_up.holders(edit rng, 3, 1, 20)
+  recording = made_up.record(6, 20, (thread, sample) => {
+    holders[sample] + (if sample < 2600 { 0 } else { 3 }) == thread
+  })
+
+  expect groups_in(recording) == [[0, 1, 2], [3, 4, 5]]
+}
+
+test "there are no groups in next to nothing" {
+  expect groups_in(made_up.record(each(0, 1, 2), each(0, 1), (_, _) => true)).is_empty()
+}
