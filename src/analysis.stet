@@ -45,8 +45,10 @@ fn compare_all(recording: Recording, candidates: [Size], max_chance: F64) -> Pai
   pairs
 }
 
-pub fn are_rivals(pairs: Pairs, a: Size, b: Size) -> Bool {
-  pairs.get((min(a, b), max(a, b))) is some(found) and found.verdict is :rivals
+pub fn pair_of(pairs: Pairs, a: Size, b: Size) -> Pair? { pairs.get((min(a, b), max(a, b))) }
+
+fn are_rivals(pairs: Pairs, a: Size, b: Size) -> Bool {
+  pair_of(pairs, a, b) is some(found) and found.verdict is :rivals
 }
 
 // Takes the largest group that it can find, again and again, from the threads that are left.

@@ -19,6 +19,7 @@ data Options {
   mean_gap: Span = 2ms,  // the average time between samples
   // threads that don't swap back and forth in this time are in separate phases
   window: Span = 500ms,
+  pairs: Bool,  // also list the evidence for each pair that was compared
 } where window >= mean_gap * 10, "--window must be at least 10 times --every"
 
 Options is cli.Cli {
@@ -34,7 +35,7 @@ fn watch(options: Options) -> Text {
 
   if recording.windows.is_empty() { fail Failure.no_such_process(options.pid) }
 
-  report.write(process.id, recording, ending)
+  report.write(process.id, recording, ending, options.pairs)
 }
 
 fn describe(failure: Failure) -> Text {

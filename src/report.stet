@@ -1,13 +1,35 @@
 // Words what was found.
 import printf
 import unicode
+import ./analysis { Analysis, Group, Pairs }
+import ./pair { Pair, Verdict }
 import ./recording { Recording, Thread, processors }
 import ./sampler { Ending }
-import ./standing { Standing }
+import ./standing
 
-pub fn write(process_id: Int, recording: Recording, ending: Ending) -> Text {
-  [summary(process_id, recording, ending), thread_table(recording)].join("\n")
+pub fn write(process_id: Int, recording: Recording, ending: Ending, shows_pairs: Bool) -> Text {
+  found = analysis.analyze(recording)
+  var sections: List<Text> = [
+    summary(process_id, recording, ending),
+    thread_table(recording, found),
+  ]
+  if shows_pairs { sections.push(pair_table(recording, found.pairs)) }
+  for index, group in found.groups {
+    sections.push(describe_group(recording, found.pairs, group, index + 1))
+  }
+
+  if found.groups.is_empty() {
+    sections.push("No group of threads was found to take turns.\n")
+  }
+
+  if found.pairs.any((_, pair) => needs_more_time(pair.verdict)) {
+    sections.push("Some pairs were seen too little to judge. A longer --for may settle them.\n")
+  }
+
+  sections.join("\n")
 }
+
+fn needs_more_time(verdict: Verdict) -> Bool { verdict is :too_few_observations | :may_be_chance }
 
 fn summary(process_id: Int, recording: Recording, ending: Ending) -> Text {
   var ran = 0s
@@ -16,7 +38,7 @@ fn summary(process_id: Int, recording: Recording, ending: Ending) -> Text {
   threads = recording.threads.size.with_noun("thread", "threads")
   samples = recording.samples().with_noun("sample", "samples")
 
-  "Watched process {process_id} for {length.float_seconds().to_fixed(1)} s{why_it_ended(ending)}: "
+  "Watched process {process_id} for {seconds(length)}{why_it_ended(ending)}: "
     + "{threads} used {processors(ran, length).to_fixed(2)} processors, in {samples}.\n"
 }
 
@@ -26,13 +48,16 @@ table why_it_ended(ending: Ending) -> Str {
   :interrupted   => ", until interrupted"
 }
 
-fn thread_table(recording: Recording) -> Text {
+fn thread_table(recording: Recording, found: Analysis) -> Text {
   var rows: List<List<Text>> = [["THREAD", "NAME", "BUSY", "RAN", "QUEUED", "CPUS", "FINDING"]]
-  rows.append(recording.threads.map(thread => thread_row(recording, thread)))
+  for index, thread in recording.threads {
+    rows.push(thread_row(recording, thread, finding(recording, found, index)))
+  }
+
   unicode.format_table(rows, [:right, :left, :right, :right, :right, :right, :left])
 }
 
-fn thread_row(recording: Recording, thread: Thread) -> List<Text> {
+fn thread_row(recording: Recording, thread: Thread, finding: Str) -> List<Text> {
   [
     "{thread.id}",
     printf.replace_control_chars(thread.name),
@@ -40,15 +65,96 @@ fn thread_row(recording: Recording, thread: Thread) -> List<Text> {
     percent(processors(thread.ran(), recording.length())),
     percent(processors(standing.time_queued(recording, thread), recording.length())),
     "{thread.fewest_processors}",
-    describe_standing(standing.of(recording, thread)),
+    finding,
   ]
 }
 
-table describe_standing(of: Standing) -> Str {
-  :candidate   => "working"
-  :confined    => "confined to one processor"
-  :starved     => "mostly waiting for a processor"
-  :seldom_busy => "seldom busy"
+fn finding(recording: Recording, found: Analysis, thread: Size) -> Text {
+  if found.groups.find_where(group => group.members.has(thread)) is some(index) {
+    return "group {index + 1}"
+  }
+
+  match standing.of(recording, recording.threads[thread]) {
+    :confined => "confined to one processor"
+    :starved => "mostly waiting for a processor"
+    :seldom_busy => "seldom busy"
+    :candidate => why_ungrouped(found.pairs, thread, recording.threads.size)
+  }
 }
+
+fn why_ungrouped(pairs: Pairs, thread: Size, threads: Size) -> Text {
+  var verdicts = List<Verdict>()
+  for other in 0..threads {
+    if analysis.pair_of(pairs, thread, other) is some(pair) { verdicts.push(pair.verdict) }
+  }
+
+  rivals = verdicts.count(verdict => verdict is :rivals)
+  if rivals > 0 {
+    return "has {rivals.with_noun("rival", "rivals")}, but fits no group"
+  }
+
+  if verdicts.is_empty() { return "nothing to compare in its phases" }
+  if 2 * verdicts.count(needs_more_time) > verdicts.size { return "too little evidence" }
+  "often busy alongside others"
+}
+
+fn pair_table(recording: Recording, pairs: Pairs) -> Text {
+  var rows: List<List<Text>> = [["THREAD", "THREAD", "TOGETHER", "EXPECTED", "CHANCE", "VERDICT"]]
+  for (a, b), pair in pairs {
+    rows.push([
+      "{recording.threads[a].id}",
+      "{recording.threads[b].id}",
+      pair.together.with_commas(),
+      pair.expected.to_fixed(1).with_commas(),
+      if pair.chance is some(chance) { odds(chance) } else { "-" },
+      pair.verdict.name.replace("_", " "),
+    ])
+  }
+
+  unicode.format_table(rows, [:right, :right, :right, :right, :right, :left])
+}
+
+fn describe_group(recording: Recording, pairs: Pairs, group: Group, number: Int) -> Text {
+  ids = group.members.map(member => "{recording.threads[member].id}").join(" ")
+  used = group.usage
+  steady_share = used.length_near_one.float_seconds() / used.length.float_seconds()
+  keep = used.threads_worth_keeping(group.members.size)
+
+  "Group {number}: {group.members.size} threads appear to take turns ({ids}).\n"
+    + describe_overlap(pairs, group.members)
+    + "  Use:       {used.processors().to_fixed(2)} processors, and near one for "
+    + "{percent(steady_share)} of their {seconds(used.length)} together.\n"
+    + "  Parallel:  about {percent(used.parallel_share())} of their work, "
+    + "so they run {used.speedup().to_fixed(2)} times as fast as one thread.\n"
+    + "  Keep:      {keep} of {group.members.size} threads.\n"
+}
+
+fn describe_overlap(pairs: Pairs, members: [Size]) -> Text {
+  var inside = List<Pair>()
+  for (a, b), pair in pairs {
+    if members.has(a) and members.has(b) { inside.push(pair) }
+  }
+
+  var expected = 0.0, worst_ratio = 0.0, worst_chance = 0.0
+  for pair in inside {
+    expected += pair.expected
+    worst_ratio = max(worst_ratio, F64(pair.together) / pair.expected)
+    worst_chance = max(worst_chance, pair.chance else panic("rivals have a chance"))
+  }
+
+  together = inside.sum(pair => pair.together).with_noun("time", "times")
+  "  Overlap:   two were busy together {together}, where chance predicts {expected.to_fixed(0).with_commas()}.\n"
+    + "  Each pair: at most {percent(worst_ratio)} of the predicted overlap, "
+    + "with a chance of at most {odds(worst_chance)}.\n"
+}
+
+// Rounds a chance up to a power of ten. Below one in a billion, the model is the larger doubt.
+fn odds(chance: F64) -> Text {
+  var one_in = 1
+  while one_in < 1_000_000_000 and chance * F64(one_in * 10) <= 1.0 { one_in *= 10 }
+  "1 in {one_in.with_commas()}"
+}
+
+fn seconds(length: Duration) -> Text { "{length.float_seconds().to_fixed(1)} s" }
 
 fn percent(share: F64) -> Text { "{(share * 100.0).to_fixed(0)}%" }

@@ -28,6 +28,12 @@ expect() {
   [ "$(grep -cE -- "$2" out)" = "$1" ] || { echo "expected $1 of '$2' in:"; cat out; exit 1; }
 }
 
+watch 3s free 2 5000 5000
+expect 1 '^No group'
+
+watch 4s phases 3 1000 2000
+expect 1 '^No group'
+
 watch 2s pinned 4 1000 100
 expect 4 'worker .* confined to one processor'
 
@@ -47,3 +53,16 @@ code=0
 "$PROGRAM" 99999999 2> out || code=$?
 [ "$code" = 2 ]
 expect 1 'no running process'
+
+# A virtual machine's host can take its processors away, and then the threads really don't get one
+# processor between them. The kernel counts that as stolen time, in hundredths of a second.
+stolen() { awk '$1 == "cpu" { print $9 }' /proc/stat; }
+
+before=$(stolen)
+watch 10s lock 4 5000 500
+if [ $(($(stolen) - before)) -gt 200 ]; then
+  echo "the host took over a fifth of a processor, so the lock case can't be judged" > "$SKIP_FILE"
+  exit 0
+fi
+expect 4 'worker .* group 1$'
+expect 1 'Keep: +1 of 4 threads'
