@@ -14,7 +14,8 @@ pub data Thread {
 
 // What one thread did in one window.
 pub data Activity {
-  busy: List<Size>,  // The window's samples in which it was busy, in order.
+  busy: List<Size>,           // The window's samples in which it was busy, in order.
+  fleeting: List<Size> = [],  // Those in which it was busy at first, but not a moment later.
   ran: Duration,
   waited: Duration,
 }
@@ -30,6 +31,15 @@ pub fn Recording.samples(self) -> Int { @windows.sum(window => window.samples) }
 pub fn Thread.busy_samples(self) -> Int {
   var total = 0
   for _, activity in @activity { total += activity.busy.size }
+  total
+}
+
+// Counts the fleeting samples too, so that it estimates the time spent busy without bias.
+pub fn Activity.sightings(self) -> Int { @busy.size + @fleeting.size }
+
+pub fn Thread.sightings(self) -> Int {
+  var total = 0
+  for _, activity in @activity { total += activity.sightings() }
   total
 }
 

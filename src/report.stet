@@ -61,7 +61,7 @@ fn thread_row(recording: Recording, thread: Thread, finding: Str) -> List<Text> 
   [
     "{thread.id}",
     printf.replace_control_chars(thread.name),
-    percent(F64(thread.busy_samples()) / F64(recording.samples())),
+    percent(F64(thread.sightings()) / F64(recording.samples())),
     percent(processors(thread.ran(), recording.length())),
     percent(processors(standing.time_queued(recording, thread), recording.length())),
     "{thread.fewest_processors}",

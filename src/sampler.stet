@@ -17,6 +17,7 @@ type Watched {
   latest: Counters,
   state: State = :asleep,
   busy: List<Size> = [],
+  fleeting: List<Size> = [],
   was_idle: Bool = false,
 }
 
@@ -91,15 +92,21 @@ fn pause(gap: Duration, signals: SignalQueue) -> Bool {
 }
 
 fn Sampler.take_sample(edit self, sample: Size) {
-  // The states are read back to back, since a lock that changes hands between two reads makes both
-  // threads look busy at once.
+  // The states are read back to back, to come as near as possible to one instant.
   for edit thread in @watched {
     if thread.state is not :ended { thread.state = @process.state(edit thread.probe) }
   }
 
+  // A lock can still change hands between two reads, and a waiter can wake only to find it taken.
+  // Both look like overlap, and neither lasts, so a thread has to be busy at a second read too.
+  for edit thread in @watched {
+    if thread.state is not :busy { continue }
+    thread.state = @process.state(edit thread.probe)
+    if thread.state is :busy { thread.busy.push(sample) } else { thread.fleeting.push(sample) }
+  }
+
   for edit thread in @watched {
     if thread.state is :ended { continue }
-    if thread.state is :busy { thread.busy.push(sample) }
 
     // Counters go back when another thread takes over this id, by calling exec.
     match @process.counters(edit thread.probe) {
@@ -114,12 +121,13 @@ fn Sampler.close_window(edit self, window: Window) {
   for edit thread in @watched {
     activity = Activity {
       busy: replace(edit thread.busy, []),
+      fleeting: replace(edit thread.fleeting, []),
       ran: thread.latest.ran - thread.at_window_start.ran,
       waited: thread.latest.waited - thread.at_window_start.waited,
     }
 
     thread.at_window_start = thread.latest
-    thread.was_idle = activity.busy.is_empty() and activity.ran == 0s and activity.waited == 0s
+    thread.was_idle = activity.sightings() == 0 and activity.ran == 0s and activity.waited == 0s
 
     edit recorded = @recording.threads[thread.index]
     if not thread.was_idle { recorded.activity[@recording.windows.size] = activity }

@@ -25,7 +25,7 @@ pub fn time_queued(recording: Recording, thread: Thread) -> Duration {
   var busy = 0s
   for index, activity in thread.activity {
     window = recording.windows[index]
-    busy += window.length * activity.busy.size / window.samples
+    busy += window.length * activity.sightings() / window.samples
   }
 
   max(thread.waited(), busy - thread.ran())

@@ -26,3 +26,10 @@ test "a thread has to be seen busy ten times" {
   expect standing_after((edit thread) => thread.activity[0].busy.truncate(9)) == :seldom_busy
   expect standing_after((edit thread) => thread.activity[0].busy.truncate(10)) == :candidate
 }
+
+test "fleeting samples count toward the time spent busy without running" {
+  expect standing_after((edit thread) => {
+    thread.activity[0].ran = 200ms
+    thread.activity[0].fleeting = List.filled_by(100, index => 2 * index + 1)
+  }) == :starved
+}

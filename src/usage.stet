@@ -23,6 +23,7 @@ pub fn measure(recording: Recording, members: [Size]) -> Usage {
       activity = recording.threads[member].activity.get(index) else continue
       ran += activity.ran
       busy.extend(activity.busy)
+      busy.extend(activity.fleeting)
       if not activity.busy.is_empty() { working += 1 }
     }
 

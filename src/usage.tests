@@ -48,3 +48,10 @@ test "an average of one processor isn't enough, unless it stays there" {
 test "windows in which the threads are idle don't count" {
   expect is_near_one_with([0, 0, 0, 100, 100, 0])
 }
+
+test "fleeting samples count as busy time, and so aren't mistaken for parallel work" {
+  var recording = made_up.record(2, 1, (thread, sample) => sample % 2 == thread)
+  edit activity = recording.threads[0].activity[0]
+  activity.fleeting = activity.busy.split_off(50)
+  expect measure(recording, [0, 1]).speedup() == 1.0
+}
