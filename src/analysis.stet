@@ -1,9 +1,9 @@
 // Finds the groups of threads that take turns. Threads are named by their position in the
 // recording.
-import ./pair { Pair }
-import ./recording { Recording }
+import ./pair { Pair, never_interleave, passes }
+import ./recording { Recording, Thread }
 import ./standing
-import ./usage { Usage }
+import ./usage { Usage, is_steady }
 
 // The chance that any two unrelated threads pass for rivals. All of the pairs share it.
 const max_total_chance = 0.01
@@ -16,7 +16,67 @@ pub data Group { members: List<Size>, usage: Usage }
 
 pub data Analysis { max_chance: F64, pairs: Pairs, groups: List<Group> }
 
+spec fn could_run_freely(thread: Thread) -> Bool {
+  thread.fewest_processors > 1 and thread.waited() <= thread.ran()
+}
+
+spec fn are_all_rivals(pairs: Pairs, members: [Size]) -> Bool {
+  every a in members {
+    every b in members {
+      if a < b {
+        pairs.get((a, b)) is some(found) and found.verdict is :rivals
+      }
+    }
+  }
+}
+
+spec fn is_group(recording: Recording, pairs: Pairs, threads: [Size], group: Group) -> Bool {
+  group.members.size >= 2
+    and every member in group.members { threads.has(member) }
+    and are_all_rivals(pairs, group.members)
+    and is_steady(usage.measure(recording, group.members))
+}
+
 pub fn analyze(recording: Recording) -> Analysis {
+  // Nobody is blamed who's confined to one processor, or who mostly waits for one.
+  claim every group in result.groups {
+    every member in group.members {
+      member < recording.threads.size and could_run_freely(recording.threads[member])
+    }
+  }
+
+  // Every pair in a group passes the test, and isn't merely in separate phases.
+  claim every group in result.groups {
+    every a in group.members {
+      every b in group.members {
+        if a < b {
+          result.pairs.get((a, b)) is some(found)
+            and passes(found, result.max_chance)
+            and not never_interleave(recording.threads[a], recording.threads[b])
+        }
+      }
+    }
+  }
+
+  // A group's use stays near one processor.
+  claim every group in result.groups {
+    group.members.size >= 2 and is_steady(usage.measure(recording, group.members))
+  }
+
+  // The evidence that's kept for a pair is that pair's own.
+  claim result.max_chance <= 0.01
+  claim every key, found in result.pairs {
+    identical(
+      found,
+      pair.compare(
+        recording,
+        recording.threads[key.0],
+        recording.threads[key.1],
+        result.max_chance,
+      ),
+    )
+  }
+
   candidates = find_candidates(recording)
   max_chance = max_total_chance / F64(max(candidates.size * (candidates.size - 1) / 2, 1))
   pairs = compare_all(recording, candidates, max_chance)
@@ -24,6 +84,10 @@ pub fn analyze(recording: Recording) -> Analysis {
 }
 
 fn find_candidates(recording: Recording) -> List<Size> {
+  claim every index in result {
+    index < recording.threads.size and could_run_freely(recording.threads[index])
+  }
+
   var candidates = List<Size>()
   for index, thread in recording.threads {
     if standing.of(recording, thread) is :candidate { candidates.push(index) }
@@ -33,6 +97,17 @@ fn find_candidates(recording: Recording) -> List<Size> {
 }
 
 fn compare_all(recording: Recording, candidates: [Size], max_chance: F64) -> Pairs {
+  claim every key, found in result {
+    key.0 < recording.threads.size
+      and key.1 < recording.threads.size
+      and not never_interleave(recording.threads[key.0], recording.threads[key.1])
+      and (found.verdict is :rivals) == passes(found, max_chance)
+      and identical(
+        found,
+        pair.compare(recording, recording.threads[key.0], recording.threads[key.1], max_chance),
+      )
+  }
+
   var pairs = Pairs()
   for a in candidates {
     for b in candidates {
@@ -53,6 +128,8 @@ fn are_rivals(pairs: Pairs, a: Size, b: Size) -> Bool {
 
 // Takes the largest group that it can find, again and again, from the threads that are left.
 fn find_groups(recording: Recording, candidates: [Size], pairs: Pairs) -> List<Group> {
+  claim every group in result { is_group(recording, pairs, candidates, group) }
+
   var groups = List<Group>(), left = most_rivals_first(candidates, pairs)
   while largest_group(recording, left, pairs) is some(group) {
     left.retain(thread => not group.members.has(thread))
@@ -64,6 +141,8 @@ fn find_groups(recording: Recording, candidates: [Size], pairs: Pairs) -> List<G
 
 // Leaves out the threads that have no rival.
 fn most_rivals_first(threads: [Size], pairs: Pairs) -> List<Size> {
+  claim every thread in result { threads.has(thread) }
+
   threads
     .map(a => (a, threads.count(b => are_rivals(pairs, a, b))))
     .filter(((_, rivals)) => rivals > 0)
@@ -72,6 +151,8 @@ fn most_rivals_first(threads: [Size], pairs: Pairs) -> List<Size> {
 }
 
 fn largest_group(recording: Recording, threads: [Size], pairs: Pairs) -> Group? {
+  claim if result is some(group) { is_group(recording, pairs, threads, group) }
+
   var best: Group? = none
   for seed in threads {
     members = gather_rivals(seed, threads, pairs)
@@ -85,6 +166,9 @@ fn largest_group(recording: Recording, threads: [Size], pairs: Pairs) -> Group? 
 
 // Starts from `seed`, and adds each thread that's a rival of all those so far.
 fn gather_rivals(seed: Size, threads: [Size], pairs: Pairs) -> List<Size> {
+  claim are_all_rivals(pairs, result)
+  claim every member in result { member == seed or threads.has(member) }
+
   var members: List<Size> = [seed]
   for thread in threads {
     if members.all(member => are_rivals(pairs, member, thread)) { members.push(thread) }
