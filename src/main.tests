@@ -27,8 +27,10 @@ test "lists each thread, given the id of any of them" with scenarios {
     add_thread(71, "red\u{1b}[31m", "R")
     output = run_command("{each(70, 71)} --for 1s").stdout
     expect output.starts_with("Watched process 70 for 1.0 s: 2 threads used ")
-    expect output.contains("    70  audio       0%   0%      0%     4  seldom busy\n")
-    expect output.contains("    71  red\u{fffd}[31m  100%   0%    100%     4  mostly waiting")
+    expect output.contains("    70  audio       0%   0%      0%     4  -          seldom busy\n")
+    expect output.contains(
+      "    71  red\u{fffd}[31m  100%   0%    100%     4  -          mostly waiting"
+    )
   })
 }
 
@@ -41,7 +43,16 @@ test "a thread that's pinned for part of the watch is confined" with scenarios {
     _ = tasks.sleep(1s)
     write_status(71, "0-7")
     expect command.wait_for_exit(2s) == 0
-    expect command.stdout().contains("1  confined to one processor")
+    expect command.stdout().contains("1  -          confined to one processor")
+  })
+}
+
+test "names a sleeper's futex, if the kernel shows its address" with scenarios {
+  with_process(() => {
+    write_file("/proc/70/task/70/wchan", "futex_wait_queue")
+    expect run_command("70 --for 1s").stdout.contains("  some futex  ")
+    write_file("/proc/70/task/70/syscall", "202 0x4040 0x80 0x2")
+    expect run_command("70 --for 1s").stdout.contains("  futex 0x4040  ")
   })
 }
 

@@ -1,11 +1,16 @@
 // Reads a live process through /proc. Any thread may end at any moment, which is never a failure.
 import io
-import ./procfs { Counters, ProcessorRange, State }
+import ./procfs { Counters, Place, ProcessorRange, State }
 
 pub type Failure = no_such_process(Int) | unreadable(io.Error) | malformed(Text)
 
 // The open stat file stays tied to the process, even if another one is later given its id.
-pub type Process { pub readonly id: Int, stat: io.File, online: List<ProcessorRange> }
+pub type Process {
+  pub readonly id: Int,
+  stat: io.File,
+  online: List<ProcessorRange>,
+  shows_addresses: Bool,
+}
 
 // A thread's files, which are kept open so that a sample costs only a read.
 pub type Probe {
@@ -25,10 +30,18 @@ pub fn Process.open(id: Int) -> Process {
     leader = procfs.parse_process_id(status) else fail Failure.malformed("/proc/{id}/status")
     online = procfs.parse_processors(io.read("/sys/devices/system/cpu/online"))
       else fail Failure.malformed("the list of online processors")
-    Process { id: leader, stat: io.open("/proc/{leader}/task/{leader}/stat"), online }
+    stat = io.open("/proc/{leader}/task/{leader}/stat")
+    Process { id: leader, stat, online, shows_addresses: shows_addresses(leader) }
   } catch io.Error(e) {
     fail Failure.unreadable(e)
   }
+}
+
+// Seeing a system call's arguments takes the right to debug the process. This asks only once,
+// since the kernel may log each refusal.
+fn shows_addresses(id: Int) -> Bool {
+  _ = io.read("/proc/{id}/task/{id}/syscall") catch _ { return false }
+  true
 }
 
 // Returns no ids once the process has gone.
@@ -84,6 +97,16 @@ pub fn Process.usable_processors(self, id: Int) -> Int? {
   allowed = procfs.parse_affinity(try @read(id, "status"))
     else fail Failure.malformed("/proc/{@id}/task/{id}/status")
   procfs.count_usable(allowed, @online)
+}
+
+// Returns none if the thread has woken or gone, or if the kernel won't say. The report can do
+// without this, and says so when it has to.
+pub fn Process.sleeping_place(self, id: Int) -> Place? {
+  place = try procfs.parse_place(io.read(@path(id, "wchan")) catch _ { return none })
+  if place is not :hidden_futex or not @shows_addresses { return place }
+
+  syscall = io.read(@path(id, "syscall")) catch _ { return place }
+  :futex(try procfs.parse_first_argument(syscall))
 }
 
 fn Process.path(self, id: Int, file: Str) -> Path { "/proc/{@id}/task/{id}/{file}" }

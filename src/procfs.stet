@@ -10,6 +10,9 @@ pub data Counters {
   waited: Duration,  // The time spent ready to run, without a processor.
 }
 
+// Where a thread sleeps. Most locks sleep on a futex, which is known by its address.
+pub type Place = futex(Int) | hidden_futex | timer | kernel(Text)
+
 pub data ProcessorRange { first: u32, last: u32 } where first <= last
 
 // Parses a `stat` file, which begins "ID (NAME) STATE". The name may hold any bytes, even ")".
@@ -73,4 +76,18 @@ fn status_field(status: [u8], label: Str) -> [u8]? {
 // An affinity can name processors that are offline or were never fitted, and those don't count.
 pub fn count_usable(allowed: [ProcessorRange], online: [ProcessorRange]) -> Int {
   allowed.sum(a => online.sum(b => max(Int(min(a.last, b.last)) - max(a.first, b.first) + 1, 0)))
+}
+
+// Parses a `wchan` file, which names the kernel function that a thread sleeps in. It's "0" if the
+// thread has woken, or if the reader may not know.
+pub fn parse_place(wchan: [u8]) -> Place? {
+  if wchan.is_empty() or wchan == "0".bytes { return none }
+  if wchan.contains("futex") { return :hidden_futex }
+  if wchan.contains("nanosleep") { :timer } else { :kernel(wchan.utf8_lossy()) }
+}
+
+// Parses a `syscall` file, which is "NUMBER 0xARGUMENT ..." for a thread that's in a system call.
+pub fn parse_first_argument(syscall: [u8]) -> Int? {
+  if syscall.starts_with("-1") { return none }
+  (try (try syscall.words().get(1)).strip_prefix("0x")).parse_digits(16)
 }

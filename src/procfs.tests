@@ -40,4 +40,15 @@ test "no bytes make a parser panic" (bytes: List<u8>) {
   _ = parse_counters(bytes)
   _ = parse_processors(bytes)
   _ = parse_affinity(bytes)
+  _ = parse_place(bytes)
+  _ = parse_first_argument(bytes)
+}
+
+test "reads where a thread sleeps" {
+  expect parse_place(each("futex_wait_queue_me", "__futex_wait", "futex_do_wait")) == :hidden_futex
+  expect parse_place("hrtimer_nanosleep") == :timer
+  expect parse_place("pipe_read") == :kernel("pipe_read")
+  expect parse_place("0") is none
+  expect parse_first_argument("202 0x55d0c0de4040 0x80 0x2 0x0\n") == 0x55d0_c0de_4040
+  expect parse_first_argument(each("running\n", "-1 0x7ffc6284ac68 0x7f9bb4e522ad\n")) is none
 }

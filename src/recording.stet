@@ -1,5 +1,6 @@
 // What was seen of a process. The watch is cut into windows, and every later judgment is made
 // window by window, so that a program whose behavior changes isn't judged by its average.
+import ./procfs { Place }
 
 pub data Recording { windows: List<Window> = [], threads: List<Thread> = [] }
 
@@ -10,6 +11,7 @@ pub data Thread {
   name: Text,
   fewest_processors: Int,  // The fewest that it was allowed to use, whenever that was read.
   activity: Map<Size, Activity> = Map(),  // By window. It leaves out those with nothing to record.
+  sleeps: Map<Place, Int> = Map(),  // How many looks found it asleep in each place.
 }
 
 // What one thread did in one window.

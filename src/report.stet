@@ -3,9 +3,13 @@ import printf
 import unicode
 import ./analysis { Analysis, Group, Pairs }
 import ./pair { Pair, Verdict }
-import ./recording { Recording, Thread, processors }
+import ./procfs { Place }
+import ./recording { Recording, processors }
 import ./sampler { Ending }
+import ./sleeps { Hint }
 import ./standing
+
+const listed_places = 3
 
 pub fn write(process_id: Int, recording: Recording, ending: Ending, shows_pairs: Bool) -> Text {
   found = analysis.analyze(recording)
@@ -49,15 +53,18 @@ table why_it_ended(ending: Ending) -> Str {
 }
 
 fn thread_table(recording: Recording, found: Analysis) -> Text {
-  var rows: List<List<Text>> = [["THREAD", "NAME", "BUSY", "RAN", "QUEUED", "CPUS", "FINDING"]]
-  for index, thread in recording.threads {
-    rows.push(thread_row(recording, thread, finding(recording, found, index)))
-  }
+  var rows: List<List<Text>> = [
+    ["THREAD", "NAME", "BUSY", "RAN", "QUEUED", "CPUS", "SLEEPS IN", "FINDING"],
+  ]
+  for index in 0..recording.threads.size { rows.push(thread_row(recording, found, index)) }
 
-  unicode.format_table(rows, [:right, :left, :right, :right, :right, :right, :left])
+  unicode.format_table(rows, [:right, :left, :right, :right, :right, :right, :left, :left])
 }
 
-fn thread_row(recording: Recording, thread: Thread, finding: Str) -> List<Text> {
+fn thread_row(recording: Recording, found: Analysis, index: Size) -> List<Text> {
+  thread = recording.threads[index]
+  usual_place =
+    sleeps.by_place(recording, [index]).first().map(tally => describe_place(tally.place))
   [
     "{thread.id}",
     printf.replace_control_chars(thread.name),
@@ -65,7 +72,8 @@ fn thread_row(recording: Recording, thread: Thread, finding: Str) -> List<Text> 
     percent(processors(thread.ran(), recording.length())),
     percent(processors(standing.time_queued(recording, thread), recording.length())),
     "{thread.fewest_processors}",
-    finding,
+    usual_place else "-",
+    finding(recording, found, index),
   ]
 }
 
@@ -124,6 +132,7 @@ fn describe_group(recording: Recording, pairs: Pairs, group: Group, number: Int)
     + describe_overlap(pairs, group.members)
     + "  Use:       {used.processors().to_fixed(2)} processors, and near one for "
     + "{percent(steady_share)} of their {seconds(used.length)} together.\n"
+    + describe_sleeps(recording, group.members)
     + "  Parallel:  about {percent(used.parallel_share())} of their work, "
     + "so they run {used.speedup().to_fixed(2)} times as fast as one thread.\n"
     + "  Keep:      {keep} of {group.members.size} threads.\n"
@@ -146,6 +155,34 @@ fn describe_overlap(pairs: Pairs, members: [Size]) -> Text {
   "  Overlap:   two were busy together {together}, where chance predicts {expected.to_fixed(0).with_commas()}.\n"
     + "  Each pair: at most {percent(worst_ratio)} of the predicted overlap, "
     + "with a chance of at most {odds(worst_chance)}.\n"
+}
+
+fn describe_sleeps(recording: Recording, members: [Size]) -> Text {
+  tallies = sleeps.by_place(recording, members)
+  looks = tallies.sum(tally => tally.looks)
+  var text = ""
+  for tally in tallies.first_items(listed_places) {
+    text += "  Asleep:    {percent(F64(tally.looks) / F64(looks))} of {looks.with_noun("look", "looks")} "
+      + "in {describe_place(tally.place)}, by {tally.threads} of {members.size} threads.\n"
+  }
+
+  text + "  Lock:      {describe_hint(sleeps.hint(tallies, members.size))}.\n"
+}
+
+fn describe_place(place: Place) -> Text {
+  match place {
+    :futex(address) => "futex 0x{address.hex(1)}"
+    :hidden_futex => "some futex"
+    :timer => "a timer"
+    :kernel(function) => printf.replace_control_chars(function)
+  }
+}
+
+table describe_hint(hint: Hint) -> Str {
+  :one_futex => "likely. They all sleep on one futex, which is a shared lock or queue"
+  :futexes   => "possible. They mostly sleep on futexes, but weren't all seen to share one"
+  :elsewhere => "unconfirmed. They mostly sleep elsewhere, and timers or pipes can cause turns too"
+  :unknown   => "unconfirmed. The kernel didn't show where they sleep"
 }
 
 // Rounds a chance up to a power of ten. Below one in a billion, the model is the larger doubt.

@@ -8,6 +8,9 @@ fn mixed_program() -> Recording {
   var recording =
     made_up.record(6, 4, (thread, sample) => { holders[sample] == thread or thread is 3 | 4 })
   recording.threads[4].fewest_processors = 1
+  for thread in 0..3 { recording.threads[thread].sleeps[:futex(0x4040)] = 30 }
+  recording.threads[1].sleeps[:timer] = 10
+  recording.threads[5].sleeps[:kernel("pipe_read")] = 4
   recording
 }
 
@@ -15,18 +18,21 @@ test "the whole report" {
   expect write(100, mixed_program(), :finished, false) == """
     Watched process 100 for 2.0 s: 6 threads used 3.00 processors, in 1,000 samples.
 
-    THREAD  NAME    BUSY   RAN  QUEUED  CPUS  FINDING
-       100  worker   34%   34%      0%     4  group 1
-       101  worker   34%   34%      0%     4  group 1
-       102  worker   33%   33%      0%     4  group 1
-       103  worker  100%  100%      0%     4  often busy alongside others
-       104  worker  100%  100%      0%     1  confined to one processor
-       105  worker    0%    0%      0%     4  seldom busy
+    THREAD  NAME    BUSY   RAN  QUEUED  CPUS  SLEEPS IN     FINDING
+       100  worker   34%   34%      0%     4  futex 0x4040  group 1
+       101  worker   34%   34%      0%     4  futex 0x4040  group 1
+       102  worker   33%   33%      0%     4  futex 0x4040  group 1
+       103  worker  100%  100%      0%     4  -             often busy alongside others
+       104  worker  100%  100%      0%     1  -             confined to one processor
+       105  worker    0%    0%      0%     4  pipe_read     seldom busy
 
     Group 1: 3 threads appear to take turns (100 101 102).
       Overlap:   two were busy together 0 times, where chance predicts 332.
       Each pair: at most 0% of the predicted overlap, with a chance of at most 1 in 1,000,000,000.
       Use:       1.00 processors, and near one for 100% of their 2.0 s together.
+      Asleep:    90% of 100 looks in futex 0x4040, by 3 of 3 threads.
+      Asleep:    10% of 100 looks in a timer, by 1 of 3 threads.
+      Lock:      likely. They all sleep on one futex, which is a shared lock or queue.
       Parallel:  about 0% of their work, so they run 1.00 times as fast as one thread.
       Keep:      1 of 3 threads.
 

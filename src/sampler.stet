@@ -66,10 +66,12 @@ fn Sampler.record_window(
   loop {
     is_interrupted = pause(random_gap(mean_gap), signals)
     @take_sample(samples)
+    @look_at_one_sleeper()
     samples += 1
 
     now = Clock.monotonic()
     if is_interrupted or now >= end or @watched.all(thread => thread.state is :ended) {
+      for position in 0..@watched.size { @look_at(position) }
       @close_window(Window { length: now - start, samples })
       return is_interrupted
     }
@@ -114,6 +116,24 @@ fn Sampler.take_sample(edit self, sample: Size) {
         thread.latest = now
       else => thread.state = :ended
     }
+  }
+}
+
+// A look costs more than a whole sample of a few threads, so each sample gets just one, at a thread
+// that has been working. Idle threads get theirs at the end of each window.
+fn Sampler.look_at_one_sleeper(edit self) {
+  var sleepers = List<Size>()
+  for position, thread in @watched {
+    if thread.state is :asleep and not thread.was_idle { sleepers.push(position) }
+  }
+
+  if not sleepers.is_empty() { @look_at(sleepers[Random.below(sleepers.size)]) }
+}
+
+fn Sampler.look_at(edit self, position: Size) {
+  thread = @watched[position]
+  if thread.state is :asleep and @process.sleeping_place(thread.probe.id) is some(place) {
+    @recording.threads[thread.index].sleeps.increment(place)
   }
 }
 

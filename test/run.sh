@@ -66,3 +66,4 @@ if [ $(($(stolen) - before)) -gt 200 ]; then
 fi
 expect 4 'worker .* group 1$'
 expect 1 'Keep: +1 of 4 threads'
+expect 1 'Lock: +likely'

@@ -1,0 +1,21 @@
+import ./made_up
+
+// Each argument lists where one of two threads slept.
+fn hint_for(first: [(Place, Int)], second: [(Place, Int)]) -> Hint {
+  var recording = made_up.record(2, 0, (_, _) => false)
+  recording.threads[0].sleeps = Map.of_pairs(first)
+  recording.threads[1].sleeps = Map.of_pairs(second)
+  hint(by_place(recording, [0, 1]), 2)
+}
+
+test "a futex is shared only if every thread slept on it, and often" {
+  expect hint_for([(:futex(8), 1), (:timer, 6)], [(:futex(8), 1)]) == :one_futex
+  expect hint_for([(:futex(8), 1), (:timer, 7)], [(:futex(8), 1)]) == :elsewhere
+  expect hint_for([(:futex(8), 90)], [(:futex(16), 1)]) == :futexes
+}
+
+test "futexes with hidden addresses aren't taken to be the same one" {
+  expect hint_for([(:hidden_futex, 5)], [(:hidden_futex, 5)]) == :futexes
+}
+
+test "no looks give no hint" { expect hint_for([], []) == :unknown }
