@@ -21,12 +21,20 @@ type Watched {
   was_idle: Bool = false,
 }
 
-type Sampler { process: read Process, watched: List<Watched> = [], recording: Recording }
+type Sampler {
+  process: read Process,
+  watched: List<Watched> = [],
+  recording: Recording,
+
+  // When the last window's final sample was taken. The counters keep running while the threads are
+  // listed again, so that time has to belong to the next window.
+  window_start: MonotonicTime,
+}
 
 // Any signal in the queue ends the watch early.
 pub fn record(process: Process, schedule: Schedule, signals: SignalQueue) -> (Recording, Ending) {
-  var sampler = Sampler { process, recording: Recording {} }
-  deadline = Clock.monotonic() + schedule.length
+  var sampler = Sampler { process, recording: Recording {}, window_start: Clock.monotonic() }
+  deadline = sampler.window_start + schedule.length
   loop {
     sampler.find_new_threads()
     if sampler.watched.is_empty() { return (sampler.recording, :process_ended) }
@@ -34,7 +42,7 @@ pub fn record(process: Process, schedule: Schedule, signals: SignalQueue) -> (Re
     window_end = min(Clock.monotonic() + schedule.window, deadline)
     is_interrupted = sampler.record_window(window_end, schedule.mean_gap, signals)
     if is_interrupted { return (sampler.recording, :interrupted) }
-    if Clock.monotonic() >= deadline { return (sampler.recording, :finished) }
+    if sampler.window_start >= deadline { return (sampler.recording, :finished) }
   }
 }
 
@@ -61,18 +69,17 @@ fn Sampler.record_window(
   mean_gap: Duration,
   signals: SignalQueue,
 ) -> Bool {
-  start = Clock.monotonic()
   var samples: Size = 0
   loop {
     is_interrupted = pause(random_gap(mean_gap), signals)
     @take_sample(samples)
-    @look_at_one_sleeper()
-    samples += 1
-
     now = Clock.monotonic()
+    samples += 1
+    @look_at_one_sleeper()
+
     if is_interrupted or now >= end or @watched.all(thread => thread.state is :ended) {
-      for position in 0..@watched.size { @look_at(position) }
-      @close_window(Window { length: now - start, samples })
+      @close_window(Window { length: now - @window_start, samples })
+      @window_start = now
       return is_interrupted
     }
   }
@@ -120,7 +127,7 @@ fn Sampler.take_sample(edit self, sample: Size) {
 }
 
 // A look costs more than a whole sample of a few threads, so each sample gets just one, at a thread
-// that has been working. Idle threads get theirs at the end of each window.
+// that has been working. Each of the others gets one when it falls idle.
 fn Sampler.look_at_one_sleeper(edit self) {
   var sleepers = List<Size>()
   for position, thread in @watched {
@@ -138,25 +145,16 @@ fn Sampler.look_at(edit self, position: Size) {
 }
 
 fn Sampler.close_window(edit self, window: Window) {
-  for edit thread in @watched {
-    activity = Activity {
-      busy: replace(edit thread.busy, []),
-      fleeting: replace(edit thread.fleeting, []),
-      ran: thread.latest.ran - thread.at_window_start.ran,
-      waited: thread.latest.waited - thread.at_window_start.waited,
+  for position in 0..@watched.size {
+    activity = @watched[position].take_activity()
+    is_idle = activity.sightings() == 0 and activity.ran == 0s and activity.waited == 0s
+    was_idle = replace(edit @watched[position].was_idle, is_idle)
+    if not is_idle {
+      @recording.threads[@watched[position].index].activity[@recording.windows.size] = activity
     }
 
-    thread.at_window_start = thread.latest
-    thread.was_idle = activity.sightings() == 0 and activity.ran == 0s and activity.waited == 0s
-
-    edit recorded = @recording.threads[thread.index]
-    if not thread.was_idle { recorded.activity[@recording.windows.size] = activity }
-    if thread.state is :ended { continue }
-    if @process.usable_processors(thread.probe.id) is some(count) {
-      recorded.fewest_processors = min(recorded.fewest_processors, count)
-    }
-
-    if @process.name(thread.probe.id) is some(name) { recorded.name = name }
+    // This takes several reads, and a process may have thousands of idle threads.
+    if not (is_idle and was_idle) { @refresh(position) }
   }
 
   @recording.windows.push(window)
@@ -164,4 +162,28 @@ fn Sampler.close_window(edit self, window: Window) {
 
   // Working threads go side by side, so that idle ones don't lengthen the time between their reads.
   @watched.sort_by(thread => thread.was_idle)
+}
+
+// Returns what the thread did in the current window, and starts its next.
+fn Watched.take_activity(edit self) -> Activity {
+  at_start = replace(edit @at_window_start, @latest)
+  Activity {
+    busy: replace(edit @busy, []),
+    fleeting: replace(edit @fleeting, []),
+    ran: @latest.ran - at_start.ran,
+    waited: @latest.waited - at_start.waited,
+  }
+}
+
+// Reads again what seldom changes.
+fn Sampler.refresh(edit self, position: Size) {
+  @look_at(position)
+  thread = @watched[position]
+  if thread.state is :ended { return }
+
+  edit recorded = @recording.threads[thread.index]
+  if @process.name(thread.probe.id) is some(name) { recorded.name = name }
+  if @process.usable_processors(thread.probe.id) is some(count) {
+    recorded.fewest_processors = min(recorded.fewest_processors, count)
+  }
 }

@@ -45,6 +45,10 @@ expect "$crowd" 'worker .* mostly waiting for a processor'
 watch 3s churn 3 100 0
 expect 1 '^Watched process [0-9]+ for 3\.[0-9] s: '
 
+# However long it takes to list the threads, none can run for more than all of the time.
+watch 3s one-busy 2000 1000 0
+expect 1 ': 2,001 threads used (0\.[0-9]+|1\.0[0-2]) processors'
+
 sleep 1 &
 "$PROGRAM" $! > out
 expect 1 'until it ended: 1 thread '

@@ -7,6 +7,7 @@
 //   two-locks  the even threads share one mutex, and the odd threads another
 //   part       like lock, but they compute for REST_US outside the mutex, and never sleep
 //   pinned     like lock, on one processor
+//   one-busy   the first is free, and the rest sleep for good
 //   free       they share nothing
 //   phases     each works alone for 400 ms, while the others keep waking to check the time
 //   churn      each keeps starting threads that end at once
@@ -47,10 +48,11 @@ static void *worker(void *argument) {
   unsigned seed = number * 7919 + 1;
   pthread_mutex_t *lock = &locks[is("two-locks") ? number % 2 : 0];
   pthread_setname_np(pthread_self(), "worker");
+  while (is("one-busy") && number > 0) pause();
   for (;;) {
     long work = work_us / 2 + rand_r(&seed) % (work_us + 1);
     long rest = rest_us / 2 + rand_r(&seed) % (rest_us + 1);
-    if (is("free")) {
+    if (is("free") || is("one-busy")) {
       compute(work);
     } else if (is("phases")) {
       while (micros(CLOCK_MONOTONIC) / 400000 % threads == number) compute(work);
