@@ -27,7 +27,10 @@ pub fn write(process_id: Int, recording: Recording, ending: Ending, shows_pairs:
   }
 
   if found.pairs.any((_, pair) => needs_more_time(pair.verdict)) {
-    sections.push("Some pairs were seen too little to judge. A longer --for may settle them.\n")
+    sections.push(
+      "Some pairs were seen too little to judge. A longer --for may settle them,\n"
+        + "with a longer --window too if the threads seldom swap.\n"
+    )
   }
 
   sections.join("\n")

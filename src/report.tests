@@ -56,7 +56,9 @@ test "says why two threads that are never busy together aren't a group" {
 
   rare = report_on(4, (thread, sample) => sample % 25 == thread)
   expect rare.count("too little evidence") == 2
-  expect rare.ends_with("A longer --for may settle them.\n")
+  expect rare.ends_with(
+    "may settle them,\nwith a longer --window too if the threads seldom swap.\n"
+  )
 
   var rng = random.new(1)
   holders = made_up.holders(edit rng, 4, 1, 4)

@@ -14,7 +14,13 @@ pub fn of(recording: Recording, thread: Thread) -> Standing {
   // Two threads can't be expected to overlap more often than either one is busy.
   if thread.busy_samples() < min_expected_overlaps { return :seldom_busy }
   if thread.fewest_processors <= 1 { return :confined }
-  if time_queued(recording, thread) > thread.ran() { :starved } else { :candidate }
+
+  queued = time_queued(recording, thread)
+  if queued <= thread.ran() { return :candidate }
+
+  // Waking takes longer than the work of a thread that goes straight back to sleep. It can't be
+  // blamed either, but more processors wouldn't help it.
+  if queued * 100 < recording.length() { :seldom_busy } else { :starved }
 }
 
 // The kernel counts a wait only once it's over, and may leave out time lost to a CPU quota. So this

@@ -33,3 +33,9 @@ test "fleeting samples count toward the time spent busy without running" {
     thread.activity[0].fleeting = List.filled_by(100, index => 2 * index + 1)
   }) == :starved
 }
+
+test "a thread that only wakes now and then isn't called starved" {
+  var recording = made_up.record(1, 20, (_, sample) => sample % 250 == 0)
+  for window in 0..20 { recording.threads[0].activity[window].ran = 1us }
+  expect of(recording, recording.threads[0]) == :seldom_busy
+}
