@@ -3,30 +3,8 @@
 # script, so that they don't compete for processors.
 set -eu
 
-if ! command -v cc > /dev/null || [ "$(nproc)" -lt 4 ]; then
-  echo "this needs a C compiler and four processors" > "$SKIP_FILE"
-  exit 0
-fi
-cc -O1 -pthread "$(dirname "$0")/workload.c" -o workload
-
-# watch TIME KIND THREADS WORK_US REST_US leaves the report in the file out.
-watch() {
-  length=$1
-  shift
-  ./workload "$@" &
-  workload=$!
-  sleep 0.3
-  code=0
-  "$PROGRAM" "$workload" --for "$length" > out || code=$?
-  kill "$workload"
-  wait "$workload" 2> /dev/null || true
-  [ "$code" = 0 ]
-}
-
-# expect COUNT PATTERN checks how many lines of the report match.
-expect() {
-  [ "$(grep -cE -- "$2" out)" = "$1" ] || { echo "expected $1 of '$2' in:"; cat out; exit 1; }
-}
+test_folder=$(dirname "$0")
+. "$test_folder/helpers.sh"
 
 watch 3s free 2 5000 5000
 expect 1 '^No group'
@@ -64,7 +42,7 @@ stolen() { awk '$1 == "cpu" { print $9 }' /proc/stat; }
 
 before=$(stolen)
 watch 10s lock 4 5000 500
-if [ $(($(stolen) - before)) -gt 200 ]; then
+if ! grep -q 'Keep: *1 of 4' out && [ $(($(stolen) - before)) -gt 200 ]; then
   echo "the host took over a fifth of a processor, so the lock case can't be judged" > "$SKIP_FILE"
   exit 0
 fi

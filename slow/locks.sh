@@ -1,0 +1,30 @@
+#!/bin/sh
+# The harder real cases, which need a quiet machine: PROGRAM=$PWD/tmp/main slow/locks.sh
+set -eu
+
+test_folder=$(cd "$(dirname "$0")/../test" && pwd)
+scratch=$(mktemp -d)
+trap 'rm -r "$scratch"' EXIT
+cd "$scratch"
+. "$test_folder/helpers.sh"
+
+for hold in 1000 10000; do
+  watch 10s lock 8 "$hold" 100
+  expect 1 'Keep: +1 of 8 threads'
+  expect 1 'Lock: +likely'
+done
+
+watch 15s lock 8 20 10
+expect 8 'worker .* group 1$'
+
+# A fifth as much work again is done outside the lock, which is worth a second thread.
+watch 10s part 3 2000 400
+expect 1 'Keep: +2 of 3 threads'
+
+watch 10s two-locks 8 1000 100
+expect 2 'Keep: +1 of 4 threads'
+expect 2 'Lock: +likely'
+
+# These also add up to one processor, but share nothing.
+watch 10s free 8 1000 7000
+expect 1 '^No group'

@@ -1,0 +1,26 @@
+# Builds the workloads in the current folder. Set test_folder to this file's folder first.
+
+if ! command -v cc > /dev/null || [ "$(nproc)" -lt 4 ]; then
+  echo "this needs a C compiler and four processors" > "${SKIP_FILE:-/dev/stderr}"
+  exit 0
+fi
+cc -O1 -pthread "$test_folder/workload.c" -o workload
+
+# watch TIME KIND THREADS WORK_US REST_US leaves the report in the file out.
+watch() {
+  length=$1
+  shift
+  ./workload "$@" &
+  workload=$!
+  sleep 0.3
+  code=0
+  "$PROGRAM" "$workload" --for "$length" > out || code=$?
+  kill "$workload"
+  wait "$workload" 2> /dev/null || true
+  [ "$code" = 0 ]
+}
+
+# expect COUNT PATTERN checks how many lines of the report match.
+expect() {
+  [ "$(grep -cE -- "$2" out)" = "$1" ] || { echo "expected $1 of '$2' in:"; cat out; exit 1; }
+}
