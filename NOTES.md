@@ -7,6 +7,7 @@ SPEC.md gives no numbers. These are the readings that were chosen, and the owner
 - How near is "near one processor"? From 0.7 to 1.4.
 - When does a turn become a "phase"? When two threads don't swap back and forth within half a second.
 - Is a thread that's pinned to a processor of its own "confined"? Yes, so it's never blamed, even if it does share a lock.
+- Should a lock that one thread never lets go of be reported? No, since its pairs have no observations. The table still shows where the others sleep.
 
 ## Rules that must always hold
 1. A thread that's confined to one processor is never blamed on a lock.
@@ -16,3 +17,19 @@ SPEC.md gives no numbers. These are the readings that were chosen, and the owner
 5. A reported group's combined use stays near one processor.
 6. I'm never told to keep no threads, or more than the group has.
 7. Watching a program never changes or stops it.
+
+## Other rules
+- A PID may be that of any thread, and the whole process is watched.
+- The watch also ends, with a report, at SIGTERM or when the process ends.
+- `--window` has to be at least 10 times `--every`.
+- A thread counts as busy for the pair test only if two reads in a row find it running or ready to run.
+- A thread is confined if it was allowed one online processor when it was found, or at the end of any window in which it worked. A CPU quota isn't confinement, but time lost to one counts as waiting.
+- A thread is "seldom busy" if it was busy in fewer than 10 samples, or if it mostly waited but for under 1% of the watch.
+- A pair is in separate phases unless it has more windows that can be compared than windows with a change of phase.
+- A group's time together is the windows in which at least two members were busy.
+- A thread is in at most one group, and larger groups are taken first.
+- Where threads sleep is only evidence, and never decides who's in a group. A lock is "likely" if every member slept on one futex, which had at least a quarter of the looks.
+- Time that a thread spends in the kernel, handing a lock over, counts as work.
+- `--pairs` leaves out pairs in separate phases, and threads that were set aside.
+- Each thread takes two open files. If the system's limit is too low for that, the watch fails and says so.
+- A sample takes a few microseconds for each thread, so a process with thousands gets fewer samples than `--every` asks for.
