@@ -74,7 +74,8 @@ fn count_jobs(pool: Pool, length: Duration) -> Int {
   start = Clock.monotonic()
   while run.now < length {
     number = run.next_to_move()
-    _ = tasks.sleep(start + run.workers[number].until - Clock.monotonic())
+    delay = start + run.workers[number].until - Clock.monotonic()
+    if delay > 0s { _ = tasks.sleep(delay) }  // Even a sleep of no time would let a sample in.
     run.move(number)
   }
 

@@ -1,4 +1,5 @@
 // These tests sample and report on pools of threads whose true speed is known.
+import clock { FakeRandom }
 import sockets { FakeSignals }
 import system { FakeDisk }
 import ./made_up_pool { Outcome, Pool, watch }
@@ -16,4 +17,62 @@ test "threads that rest for five times as long as they hold a mutex are worth ke
   expect 5.8 <= outcome.true_speed <= 6.0
   expect 5.0 <= outcome.speed() <= 7.0
   expect 5.0 <= outcome.keep() <= 7.0
+}
+
+// Each of these is a kernel function that such a sleep has been shown in.
+table Lock        | wchan: Str {
+  mutex           | "futex_do_wait"
+  older_mutex     | "futex_wait_queue_me"
+  inheriting      | "rt_mutex_schedule"
+  whole_file      | "locks_lock_inode_wait"
+  range_of_a_file | "fcntl_setlk"
+}
+
+table Rest | wchan: Str {
+  timer    | "hrtimer_nanosleep"
+  pipe     | "pipe_read"
+  socket   | "unix_stream_read_generic"
+  poll     | "ep_poll"
+  disk     | "folio_wait_bit_common"
+}
+
+type Threads = Int where 2 <= it <= 5
+type Few = Int where 0 <= it <= 3
+type HoldMs = Int where 1 <= it <= 5
+type Tenths = Int where 0 <= it <= 10
+
+// The rest goes from none up to one hold for each other thread. With much more, they'd use too
+// little of a processor to be a group.
+data Drawn {
+  threads: Threads,
+  hold_ms: HoldMs,
+  rest_tenths: Tenths,
+  lock: Lock,
+  rest: Rest,
+  has_pause: Bool,
+  idle_threads: Few,
+  seed: u64,
+}
+
+// Generated random numbers lean toward 0, and the gaps between samples need even ones.
+test "the speed is within a tenth of the jobs that any pool really finishes" (drawn: Drawn)
+    with Random = FakeRandom { seed: drawn.seed } {
+  set_time_limit(120s)
+  hold = 1ms * drawn.hold_ms
+  pool = Pool {
+    threads: drawn.threads,
+    hold,
+    rest: hold * (drawn.threads - 1) * drawn.rest_tenths / 10,
+    lock_wchan: drawn.lock.wchan,
+    rest_wchan: drawn.rest.wchan,
+    pause: if drawn.has_pause { 1s } else { 0s },
+    idle_threads: drawn.idle_threads,
+    seed: drawn.seed,
+  }
+
+  outcome = watch(pool, 6s)
+  expect outcome.report.contains("Group 1: {pool.threads} threads ")
+  (low, high) = (0.9 * outcome.true_speed, 1.1 * outcome.true_speed)
+  expect low <= outcome.speed() <= high
+  expect low - 0.1 <= outcome.keep() <= high + 0.9
 }
