@@ -8,11 +8,19 @@ trap 'rm -r "$scratch"' EXIT
 cd "$scratch"
 . "$test_folder/helpers.sh"
 
-for hold in 1000 10000; do
-  watch 10s lock 8 "$hold" 100
-  expect 1 'Keep: +1 of 8 threads'
-  expect 1 'Lock: +likely'
-done
+watch 10s lock 8 10000 100
+expect 1 'Keep: +1 of 8 threads'
+expect 1 'Lock: +likely'
+
+# With the timer's slack, this rest is over a tenth of the hold, which is worth a second thread.
+watch 10s lock 8 1000 100
+expect 1 'Keep: +2 of 8 threads'
+expect 1 'Lock: +likely'
+
+# This one is just on the line, so only its speed is certain.
+watch 10s lock 4 5000 500
+expect 4 'worker .* group 1$'
+expect 1 'they run 1\.(0[7-9]|1[0-5]) times'
 
 watch 15s lock 8 20 10
 expect 8 'worker .* group 1$'
@@ -22,7 +30,7 @@ watch 10s part 3 2000 400
 expect 1 'Keep: +2 of 3 threads'
 
 watch 10s two-locks 8 1000 100
-expect 2 'Keep: +1 of 4 threads'
+expect 2 'Keep: +2 of 4 threads'
 expect 2 'Lock: +likely'
 
 # These also add up to one processor, but share nothing.

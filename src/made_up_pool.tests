@@ -19,8 +19,9 @@ pub data Pool {
   rest: Duration,
   lock_wchan: Text = "futex_do_wait",  // The kernel function that a thread waits for the lock in.
   rest_wchan: Text = "hrtimer_nanosleep",
-  pause: Duration = 0s,    // They all stop work for this long in the middle, and sleep on a timer.
-  idle_threads: Size = 0,  // The process has these too, which sleep on a pipe throughout.
+  is_hidden: Bool = false,  // The kernel doesn't show where they sleep.
+  pause: Duration = 0s,     // They all stop work for this long in the middle, and sleep on a timer.
+  idle_threads: Size = 0,   // The process has these too, which sleep on a pipe throughout.
   seed: u64 = 1,
 }
 
@@ -111,7 +112,12 @@ fn Run.vary(edit self, mean: Duration) -> Duration { mean * (500 + @rng.below(10
 fn Run.set(edit self, number: Size, step: Step, until: Duration, wchan: Str) {
   ran = @workers[number].ran + 1us
   @workers[number] = Worker { step, until, ran }
-  show(71 + number, if step is :holding { "R" } else { "S" }, ran, wchan)
+  show(
+    71 + number,
+    if step is :holding { "R" } else { "S" },
+    ran,
+    if @pool.is_hidden { "0" } else { wchan },
+  )
 }
 
 fn show(id: Int, state: Str, ran: Duration, wchan: Str) {

@@ -17,6 +17,50 @@ test "threads that rest for five times as long as they hold a mutex are worth ke
   expect 5.8 <= outcome.true_speed <= 6.0
   expect 5.0 <= outcome.speed() <= 7.0
   expect 5.0 <= outcome.keep() <= 7.0
+  expect any share in 0..10 {
+    outcome.report.contains("about {share}% of their work, but ")
+  }
+
+  expect outcome.report.contains(" of that speed comes from overlapping waits")
+  expect not outcome.report.contains("at least")
+}
+
+test "a rest of half the hold is worth a second thread" {
+  outcome = watch_eight(Pool { hold: 2ms, rest: 1ms })
+  expect 1.3 <= outcome.speed() <= 1.8
+  expect outcome.keep() == 2.0
+}
+
+test "waiting for a lock makes no thread worth keeping" {
+  outcome = watch_eight(Pool { hold: 5ms, rest: 100us, lock_wchan: each(Lock.all).wchan })
+  expect outcome.speed() < 1.1
+  expect outcome.report.contains("Keep:      1 of 8 threads.")
+}
+
+test "a rest outside a file lock counts" {
+  outcome = watch_eight(Pool { hold: 2ms, rest: 6ms, lock_wchan: Lock.whole_file.wchan })
+  expect 3.3 <= outcome.speed() <= 4.7
+  expect 4.0 <= outcome.keep() <= 5.0
+}
+
+test "waiting for an answer on a socket counts" {
+  outcome = watch_eight(Pool { hold: 1200us, rest: 6ms, rest_wchan: Rest.socket.wchan })
+  expect 5.0 <= outcome.speed() <= 8.0
+  expect 5.0 <= outcome.keep() <= 8.0
+}
+
+test "a pause in which they all stop work counts for nothing" {
+  outcome = watch_eight(Pool { hold: 5ms, rest: 100us, pause: 3s })
+  expect outcome.speed() < 1.1
+  expect outcome.keep() == 1.0
+}
+
+test "if the kernel hides where they sleep, the figures are lower bounds" {
+  outcome = watch_eight(Pool { hold: 2ms, rest: 10ms, is_hidden: true })
+  expect outcome.speed() < 1.1
+  expect outcome.report.contains("so they run at least 1.0")
+  expect outcome.report.contains("their waits couldn't be seen")
+  expect outcome.report.contains("Keep:      at least 1 of 8 threads.")
 }
 
 // Each of these is a kernel function that such a sleep has been shown in.

@@ -1,6 +1,6 @@
 // Reads a live process through /proc. Any thread may end at any moment, which is never a failure.
 import io
-import ./procfs { Counters, Place, ProcessorRange, State }
+import ./procfs { Cause, Counters, Place, ProcessorRange, State }
 
 pub type Failure = no_such_process(Int) | unreadable(io.Error) | malformed(Text)
 
@@ -102,11 +102,17 @@ pub fn Process.usable_processors(self, id: Int) -> Int? {
 // Returns none if the thread has woken or gone, or if the kernel won't say. The report can do
 // without this, and says so when it has to.
 pub fn Process.sleeping_place(self, id: Int) -> Place? {
-  place = try procfs.parse_place(io.read(@path(id, "wchan")) catch _ { return none })
+  place = try @wait_channel(id)
   if place is not :hidden_futex or not @shows_addresses { return place }
 
   syscall = io.read(@path(id, "syscall")) catch _ { return place }
   :futex(try procfs.parse_first_argument(syscall))
+}
+
+pub fn Process.sleeping_cause(self, id: Int) -> Cause { procfs.cause_of(@wait_channel(id)) }
+
+fn Process.wait_channel(self, id: Int) -> Place? {
+  procfs.parse_place(io.read(@path(id, "wchan")) catch _ { return none })
 }
 
 fn Process.path(self, id: Int, file: Str) -> Path { "/proc/{@id}/task/{id}/{file}" }

@@ -13,6 +13,9 @@ pub data Counters {
 // Where a thread sleeps. Most locks sleep on a futex, which is known by its address.
 pub type Place = futex(Int) | hidden_futex | timer | kernel(Text)
 
+// Why a thread sleeps: to wait for its turn at a lock, as part of its job, or for an unseen reason.
+pub type Cause = turn | job | unseen
+
 pub data ProcessorRange { first: u32, last: u32 } where first <= last
 
 // Parses a `stat` file, which begins "ID (NAME) STATE". The name may hold any bytes, even ")".
@@ -84,6 +87,32 @@ pub fn parse_place(wchan: [u8]) -> Place? {
   if wchan.is_empty() or wchan == "0".bytes { return none }
   if wchan.contains("futex") { return :hidden_futex }
   if wchan.contains("nanosleep") { :timer } else { :kernel(wchan.utf8_lossy()) }
+}
+
+// Parts of the names of the kernel functions that wait for a lock, other than a plain futex.
+// They vary with the kernel's version and compiler. A plain "lock" would match "clock" and "block".
+const lock_waits: List<Text> = [
+  "rt_mutex",  // A futex that inherits priority.
+  "flock",
+  "setlk",
+  "posix_lock",
+  "lock_inode_wait",
+  "lock_file_wait",
+  "nlmclnt",  // A file lock on NFS.
+]
+
+// Sleep on a futex or a file lock is waiting for a turn, and any other is part of the job.
+pub fn cause_of(place: Place?) -> Cause {
+  match place {
+    none => :unseen
+    some(:futex(_) | :hidden_futex) => :turn
+    some(:timer) => :job
+    some(:kernel(function)) => if lock_waits.any(part => function.contains(part)) {
+      :turn
+    } else {
+      :job
+    }
+  }
 }
 
 // Parses a `syscall` file, which is "NUMBER 0xARGUMENT ..." for a thread that's in a system call.

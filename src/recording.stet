@@ -1,6 +1,6 @@
 // What was seen of a process. The watch is cut into windows, and every later judgment is made
 // window by window, so that a program whose behavior changes isn't judged by its average.
-import ./procfs { Place }
+import ./procfs { Cause, Place }
 
 pub data Recording { windows: List<Window> = [], threads: List<Thread> = [] }
 
@@ -12,7 +12,12 @@ pub data Thread {
   fewest_processors: Int,  // The fewest that it was allowed to use, whenever that was read.
   activity: Map<Size, Activity> = Map(),  // By window. It leaves out those with nothing to record.
   sleeps: Map<Place, Int> = Map(),  // How many looks found it asleep in each place.
+  waits: List<Wait> = [],  // When it was asleep, in order.
 }
+
+// The samples from `start` up to `end` found a thread asleep. They're numbered from the watch's
+// start.
+pub data Wait { start: Size, end: Size, cause: Cause }
 
 // What one thread did in one window.
 pub data Activity {
@@ -43,6 +48,16 @@ pub fn Thread.sightings(self) -> Int {
   var total = 0
   for _, activity in @activity { total += activity.sightings() }
   total
+}
+
+// Records that a sample, which is later than any so far, found the thread asleep.
+pub fn Thread.add_wait(edit self, sample: Size, cause: Cause) {
+  if edit @waits.last() is some(last) and last.end == sample and last.cause == cause {
+    last.end += 1
+    return
+  }
+
+  @waits.push(Wait { start: sample, end: sample + 1, cause })
 }
 
 pub fn Thread.ran(self) -> Duration {

@@ -8,6 +8,7 @@ import ./recording { Recording, processors }
 import ./sampler { Ending }
 import ./sleeps { Hint }
 import ./standing
+import ./usage { Usage }
 
 const listed_places = 3
 
@@ -129,16 +130,32 @@ fn describe_group(recording: Recording, pairs: Pairs, group: Group, number: Int)
   ids = group.members.map(member => "{recording.threads[member].id}").join(" ")
   used = group.usage
   steady_share = used.length_near_one.float_seconds() / used.length.float_seconds()
-  keep = used.threads_worth_keeping(group.members.size)
 
   "Group {number}: {group.members.size} threads appear to take turns ({ids}).\n"
     + describe_overlap(pairs, group.members)
     + "  Use:       {used.processors().to_fixed(2)} processors, and near one for "
     + "{percent(steady_share)} of their {seconds(used.length)} together.\n"
     + describe_sleeps(recording, group.members)
-    + "  Parallel:  about {percent(used.parallel_share())} of their work, "
-    + "so they run {used.speedup().to_fixed(2)} times as fast as one thread.\n"
-    + "  Keep:      {keep} of {group.members.size} threads.\n"
+    + describe_speed(used, group.members.size)
+}
+
+fn describe_speed(used: Usage, threads: Size) -> Text {
+  speed = used.speed(threads)
+  gain = speed - used.processor_speedup()
+  has_gain = gain >= 0.005  // Any less would print as 0.00.
+  at_least = if used.has_hidden_waits() { "at least " } else { "" }
+
+  var text = "  Parallel:  about {percent(used.parallel_share())} of their work, "
+    + "{if has_gain { "but" } else { "so" }} they run {at_least}{speed.to_fixed(2)} times as fast as one thread.\n"
+  if has_gain {
+    text += "  Waits:     {gain.to_fixed(2)} of that speed comes from overlapping waits, which one thread would sit through.\n"
+  }
+
+  if used.has_hidden_waits() {
+    text += "  Unseen:    their waits couldn't be seen, and may make more threads worth keeping.\n"
+  }
+
+  text + "  Keep:      {at_least}{used.threads_worth_keeping(threads)} of {threads} threads.\n"
 }
 
 fn describe_overlap(pairs: Pairs, members: [Size]) -> Text {

@@ -70,3 +70,15 @@ test "odds never overstate the evidence" {
   expect [1.0, 0.11, 0.009, 0.0].map(chance => odds(chance))
     == ["1 in 1", "1 in 1", "1 in 100", "1 in 1,000,000,000"]
 }
+
+test "gives the gain from the waits that were seen, though others weren't" {
+  waits = usage.Waits { turn: 100, job: 250, unseen: 350 }
+  used = Usage { length: 1s, ran: 1.25s, samples: 100, busy_samples: 100, waits }
+  expect describe_speed(used, 8) == """
+      Parallel:  about 20% of their work, but they run at least 3.75 times as fast as one thread.
+      Waits:     2.50 of that speed comes from overlapping waits, which one thread would sit through.
+      Unseen:    their waits couldn't be seen, and may make more threads worth keeping.
+      Keep:      at least 4 of 8 threads.
+
+    """
+}

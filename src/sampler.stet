@@ -2,7 +2,7 @@
 import sockets { SignalQueue }
 import tasks
 import ./process { Probe, Process }
-import ./procfs { Counters, State }
+import ./procfs { Cause, Counters, State }
 import ./recording { Activity, Recording, Thread, Window }
 
 pub data Schedule { length: Duration, window: Duration, mean_gap: Duration }
@@ -19,12 +19,17 @@ type Watched {
   busy: List<Size> = [],
   fleeting: List<Size> = [],
   was_idle: Bool = false,
+  sleep: Sleep? = none,
 }
+
+// The sleep that a thread is in. It's the same one for as long as the thread's `ran` stands still.
+type Sleep { ran: Duration, samples: Size = 0, cause: Cause = :unseen }
 
 type Sampler {
   process: read Process,
   watched: List<Watched> = [],
   recording: Recording,
+  total_samples: Size = 0,
 
   // When the last window's final sample was taken. The counters keep running while the threads are
   // listed again, so that time has to belong to the next window.
@@ -76,6 +81,8 @@ fn Sampler.record_window(
     now = Clock.monotonic()
     samples += 1
     @look_at_one_sleeper()
+    for position in 0..@watched.size { @record_wait(position, @total_samples) }
+    @total_samples += 1
 
     if is_interrupted or now >= end or @watched.all(thread => thread.state is :ended) {
       @close_window(Window { length: now - @window_start, samples })
@@ -142,6 +149,29 @@ fn Sampler.look_at(edit self, position: Size) {
   if thread.state is :asleep and @process.sleeping_place(thread.probe.id) is some(place) {
     @recording.threads[thread.index].sleeps.increment(place)
   }
+}
+
+// Asks the kernel why a thread sleeps only once for each sleep, so idle threads cost no reads.
+fn Sampler.record_wait(edit self, position: Size, sample: Size) {
+  edit thread = @watched[position]
+  if thread.state is :ended { return }
+
+  // The state is read again, since short sleeps begin and end while a sample is being taken.
+  if thread.state is not :asleep or thread.sleep?.ran != thread.latest.ran {
+    is_asleep = @process.state(edit thread.probe) is :asleep
+    thread.sleep = if is_asleep { Sleep { ran: thread.latest.ran } } else { none }
+  }
+
+  edit sleep = thread.sleep else return
+  sleep.samples += 1
+
+  // The kernel shows nothing until a sleeper has left its processor's queue, or nothing ever if
+  // this user may not know. So it's asked again, but less and less often.
+  if sleep.cause is :unseen and sleep.samples.is_power_of_two() {
+    sleep.cause = @process.sleeping_cause(thread.probe.id)
+  }
+
+  @recording.threads[thread.index].add_wait(sample, sleep.cause)
 }
 
 fn Sampler.close_window(edit self, window: Window) {

@@ -1,5 +1,5 @@
 // Measures how much of the processors a set of threads used together, and what that implies.
-import ./recording { Recording, Window, processors }
+import ./recording { Recording, Wait, Window, processors }
 
 // A thread is worth keeping if it adds at least this share of one thread's speed.
 const worthwhile_gain = 0.1
@@ -10,13 +10,25 @@ pub data Usage {
   length: Duration = 0s,
   length_near_one: Duration = 0s,  // The part of `length` in which they used about one processor.
   ran: Duration = 0s,
-  samples: Int = 0,
-  busy_samples: Int = 0,  // Those in which at least one of the threads was busy.
+  samples: Size = 0,
+  busy_samples: Size = 0,  // Those in which at least one of the threads was busy.
+  waits: Waits = Waits {},
 }
+
+// How many of the threads were asleep for each cause, added up over the busy samples. In the other
+// samples they had all stopped work.
+pub data Waits { turn: Size = 0, job: Size = 0, unseen: Size = 0 }
 
 // `members` are positions among the recording's threads.
 pub fn measure(recording: Recording, members: [Size]) -> Usage {
-  var usage = Usage {}
+  // Sleep that's a wait for a lock, or that wasn't seen, is never taken for part of the job.
+  claim if every member in members {
+    every wait in recording.threads[member].waits { wait.cause is not :job }
+  } {
+    result.waits.job == 0
+  }
+
+  var usage = Usage {}, at_work = List<Size>(), window_start: Size = 0
   for index, window in recording.windows {
     var ran = 0s, working = 0, busy = Set<Size>()
     for member in members {
@@ -27,10 +39,30 @@ pub fn measure(recording: Recording, members: [Size]) -> Usage {
       if not activity.busy.is_empty() { working += 1 }
     }
 
-    if working >= 2 { usage.add(window, ran, busy.size) }
+    if working >= 2 {
+      usage.add(window, ran, busy.size)
+      for sample in busy.keys().sorted() { at_work.push(window_start + sample) }
+    }
+
+    window_start += window.samples
+  }
+
+  for member in members {
+    for wait in recording.threads[member].waits { usage.waits.add(wait, at_work) }
   }
 
   usage
+}
+
+// `at_work` is the busy samples, in order.
+fn Waits.add(edit self, wait: Wait, at_work: [Size]) {
+  samples = at_work.partition_point(sample => sample < wait.end)
+    - at_work.partition_point(sample => sample < wait.start)
+  match wait.cause {
+    :turn => @turn += samples
+    :job => @job += samples
+    :unseen => @unseen += samples
+  }
 }
 
 fn Usage.add(edit self, window: Window, ran: Duration, busy_samples: Size) {
@@ -61,19 +93,54 @@ pub fn Usage.stays_near_one(self) -> Bool {
 
 pub fn Usage.processors(self) -> F64 { processors(@ran, @length) }
 
-// Returns how many threads ran at once, on average, while any of them was busy. One thread could
-// have done the same work in this many times as long. Sampling error can put the ratio just below
+// Returns how many threads ran at once, on average, while any of them was busy. One thread would
+// take this many times as long to do their computing. Sampling error can put the ratio just below
 // 1, which it can't really be.
-pub fn Usage.speedup(self) -> F64 { max(@processors() * F64(@samples) / F64(@busy_samples), 1.0) }
+pub fn Usage.processor_speedup(self) -> F64 {
+  require @length > 0s, @busy_samples >= 1
+  claim result >= 1.0
+
+  prove 1e-7 <= @length.float_seconds() <= 1e14
+  prove -1e14 <= @ran.float_seconds() <= 1e14
+  prove -1e22 <= @processors() <= 1e22
+  prove -1e19 <= F64(@samples) <= 1e19
+  prove -1e42 <= @processors() * F64(@samples) <= 1e42
+  prove 1.0 <= F64(@busy_samples) <= 1e19
+  prove -1e43 <= @processors() * F64(@samples) / F64(@busy_samples) <= 1e43
+  max(@processors() * F64(@samples) / F64(@busy_samples), 1.0)
+}
 
 // Returns the share of the work that was done alongside the rest, and so took no extra time.
-pub fn Usage.parallel_share(self) -> F64 { 1.0 - 1.0 / @speedup() }
+pub fn Usage.parallel_share(self) -> F64 { 1.0 - 1.0 / @processor_speedup() }
+
+// Returns how many times as fast the threads are as one alone, which would have to do all of their
+// computing and sit through all the sleep that's part of the job.
+pub fn Usage.speed(self, threads: Size) -> F64 {
+  require threads >= 1, @length > 0s, @busy_samples >= 1
+  claim 1.0 <= result <= F64(threads)
+
+  // Waits for a lock add nothing, however many there are.
+  claim if @waits.job == 0 { result <= @processor_speedup() }
+
+  overlapping = F64(@waits.job) / F64(@busy_samples)
+  prove 0.0 <= overlapping <= 1e18
+  min(@processor_speedup() + overlapping, F64(threads))
+}
+
+// Unseen sleep adds nothing to the speed. A little is always missed, as threads wake and doze off.
+pub fn Usage.has_hidden_waits(self) -> Bool {
+  10 * @waits.unseen > @waits.turn + @waits.job + @waits.unseen
+}
 
 pub fn Usage.threads_worth_keeping(self, threads: Size) -> Size {
-  require threads >= 1
+  require threads >= 1, @length > 0s, @busy_samples >= 1
   claim 1 <= result <= threads
 
+  // No thread that adds a tenth is dropped, and no other is kept.
+  claim result == threads or @speed(threads) < F64(result) + 0.1
+  claim result == 1 or @speed(threads) >= F64(result - 1) + 0.1
+
   var keep: Size = 1
-  while keep < threads and @speedup() >= F64(keep) + worthwhile_gain { keep += 1 }
+  while keep < threads and @speed(threads) >= F64(keep) + worthwhile_gain { keep += 1 }
   keep
 }

@@ -25,7 +25,7 @@ test "a second thread is worth keeping once it adds a tenth" {
 
 test "time in which nobody is busy doesn't hide parallel work" {
   usage = Usage { length: 1s, ran: 1s, samples: 100, busy_samples: 80 }
-  expect usage.speedup() == 1.25
+  expect usage.processor_speedup() == 1.25
 }
 
 // Two threads together use `busy[window]` hundredths of a processor in each window.
@@ -53,5 +53,40 @@ test "fleeting samples count as busy time, and so aren't mistaken for parallel w
   var recording = made_up.record(2, 1, (thread, sample) => sample % 2 == thread)
   edit activity = recording.threads[0].activity[0]
   activity.fleeting = activity.busy.split_off(50)
-  expect measure(recording, [0, 1]).speedup() == 1.0
+  expect measure(recording, [0, 1]).processor_speedup() == 1.0
+}
+
+// Threads 0 and 1 take turns in samples 0 to 599, and then stop. Thread 2 is never busy.
+fn with_waits(thread: Size, waits: List<Wait>) -> Usage {
+  var recording = made_up.record(4, 4, (number, sample) => sample < 600 and sample % 2 == number)
+  recording.threads[thread].waits = waits
+  measure(recording, [0, 1, 2])
+}
+
+test "a member's sleep counts for just as long as the group is at work" {
+  usage = with_waits(2, [
+    Wait { start: 0, end: 300, cause: :turn },
+    Wait { start: 300, end: 1000, cause: :job },
+  ])
+  expect usage.waits == Waits { turn: 300, job: 300 }
+  expect (usage.speed(3) - 1.5).abs() < 1e-9
+  expect usage.threads_worth_keeping(3) == 2
+}
+
+test "the sleep of a thread outside the group doesn't count" {
+  expect with_waits(3, [Wait { start: 0, end: 1000, cause: :job }]).waits == Waits {}
+}
+
+fn usage_with(waits: Waits) -> Usage {
+  Usage { length: 1s, ran: 1s, samples: 100, busy_samples: 100, waits }
+}
+
+test "sampling error can't make the speed more than the group's size" {
+  expect usage_with(Waits { job: 230 }).speed(3) == 3.0
+}
+
+test "waits are hidden once over a tenth of the sleep wasn't seen" {
+  expect not usage_with(Waits {}).has_hidden_waits()
+  expect not usage_with(Waits { turn: 60, job: 30, unseen: 10 }).has_hidden_waits()
+  expect usage_with(Waits { turn: 60, job: 29, unseen: 11 }).has_hidden_waits()
 }

@@ -40,12 +40,18 @@ expect 1 'no running process'
 # processor between them. The kernel counts that as stolen time, in hundredths of a second.
 stolen() { awk '$1 == "cpu" { print $9 }' /proc/stat; }
 
-before=$(stolen)
-watch 10s lock 4 5000 500
-if ! grep -q 'Keep: *1 of 4' out && [ $(($(stolen) - before)) -gt 200 ]; then
-  echo "the host took over a fifth of a processor, so the lock case can't be judged" > "$SKIP_FILE"
-  exit 0
-fi
-expect 4 'worker .* group 1$'
-expect 1 'Keep: +1 of 4 threads'
-expect 1 'Lock: +likely'
+# watch_lock WORK_US REST_US KEEP expects KEEP of four threads that share a mutex to be worth keeping.
+watch_lock() {
+  before=$(stolen)
+  watch 10s lock 4 "$1" "$2"
+  if ! grep -q "Keep: *$3 of 4" out && [ $(($(stolen) - before)) -gt 200 ]; then
+    echo "the host took over a fifth of a processor, so the lock case can't be judged" > "$SKIP_FILE"
+    exit 0
+  fi
+  expect 4 'worker .* group 1$'
+  expect 1 "Keep: +$3 of 4 threads"
+  expect 1 'Lock: +likely'
+}
+
+watch_lock 5000 100 1
+watch_lock 2000 3000 3
