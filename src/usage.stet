@@ -15,8 +15,8 @@ pub data Usage {
   waits: Waits = Waits {},
 }
 
-// How many of the threads were asleep for each cause, added up over the busy samples. In the other
-// samples they had all stopped work.
+// How many of the threads were asleep for each cause, added up over the samples in which the group
+// was at work.
 pub data Waits { turn: Size = 0, job: Size = 0, unseen: Size = 0 }
 
 // `members` are positions among the recording's threads.
@@ -39,8 +39,8 @@ pub fn measure(recording: Recording, members: [Size]) -> Usage {
       if not activity.busy.is_empty() { working += 1 }
     }
 
-    if working >= 2 {
-      usage.add(window, ran, busy.size)
+    if working >= 2 { usage.add(window, ran, busy.size) }
+    if working >= 2 and not has_stopped_work(ran, window.length) {
       for sample in busy.keys().sorted() { at_work.push(window_start + sample) }
     }
 
@@ -54,7 +54,7 @@ pub fn measure(recording: Recording, members: [Size]) -> Usage {
   usage
 }
 
-// `at_work` is the busy samples, in order.
+// `at_work` has to be in order.
 fn Waits.add(edit self, wait: Wait, at_work: [Size]) {
   samples = at_work.partition_point(sample => sample < wait.end)
     - at_work.partition_point(sample => sample < wait.start)
@@ -72,6 +72,9 @@ fn Usage.add(edit self, window: Window, ran: Duration, busy_samples: Size) {
   @busy_samples += busy_samples
   if is_near_one(ran, window.length) { @length_near_one += window.length }
 }
+
+// Threads that have stopped work may keep waking to look for more, and so still be seen busy.
+fn has_stopped_work(ran: Duration, length: Duration) -> Bool { ran * 10 < length }
 
 // The range leaves room for the time lost in handing a lock over, and for a little work outside it.
 fn is_near_one(ran: Duration, length: Duration) -> Bool {

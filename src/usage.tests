@@ -73,6 +73,13 @@ test "a member's sleep counts for just as long as the group is at work" {
   expect usage.threads_worth_keeping(3) == 2
 }
 
+test "sleep doesn't count in a window in which the threads only wake to look for work" {
+  (busy, counted) = each((24, 0), (25, 25))
+  var recording = made_up.record(3, 1, (thread, sample) => sample < busy and sample % 2 == thread)
+  recording.threads[2].waits = [Wait { start: 0, end: 250, cause: :job }]
+  expect measure(recording, [0, 1, 2]).waits.job == counted
+}
+
 test "the sleep of a thread outside the group doesn't count" {
   expect with_waits(3, [Wait { start: 0, end: 1000, cause: :job }]).waits == Waits {}
 }
