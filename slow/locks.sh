@@ -22,7 +22,7 @@ watch 10s lock 4 5000 500
 expect 4 'worker .* group 1$'
 expect 1 'they run 1\.(0[7-9]|1[0-5]) times'
 
-watch 15s lock 8 20 10
+watch 30s lock 8 20 10
 expect 8 'worker .* group 1$'
 
 # A fifth as much work again is done outside the lock, which is worth a second thread.

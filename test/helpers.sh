@@ -10,7 +10,14 @@ cc -O1 -pthread "$test_folder/workload.c" -o workload
 watch() {
   length=$1
   shift
-  ./workload "$@" &
+  watch_command "$length" ./workload "$@"
+}
+
+# watch_command TIME COMMAND... does the same for any command.
+watch_command() {
+  length=$1
+  shift
+  "$@" &
   workload=$!
   sleep 0.3
   code=0

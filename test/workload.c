@@ -5,6 +5,11 @@
 //
 //   lock       they work while holding one mutex
 //   two-locks  the even threads share one mutex, and the odd threads another
+//   file-lock  like lock, but it's a flock, which each takes through its own open file
+//   range-lock like file-lock, but through fcntl
+//   inherit    like lock, but the mutex inherits priority, so its waiters sleep elsewhere
+//   pause      like lock, but they all sleep from 3.8 s to 6.8 s after the start
+//   doze       like pause, but from 3.8 s to 5.3 s, and they keep waking to check the time
 //   part       like lock, but they compute for REST_US outside the mutex, and never sleep
 //   pinned     like lock, on one processor
 //   one-busy   the first is free, and the rest sleep for good
@@ -12,15 +17,17 @@
 //   phases     each works alone for 400 ms, while the others keep waking to check the time
 //   churn      each keeps starting threads that end at once
 #define _GNU_SOURCE
+#include <fcntl.h>
 #include <pthread.h>
 #include <sched.h>
 #include <stdlib.h>
 #include <string.h>
+#include <sys/file.h>
 #include <time.h>
 #include <unistd.h>
 
 static const char *kind;
-static long threads, work_us, rest_us;
+static long threads, work_us, rest_us, start_us;
 static pthread_mutex_t locks[2] = {PTHREAD_MUTEX_INITIALIZER, PTHREAD_MUTEX_INITIALIZER};
 
 static int is(const char *name) { return strcmp(kind, name) == 0; }
@@ -38,6 +45,12 @@ static void compute(long us) {
   }
 }
 
+static long age_us(void) { return micros(CLOCK_MONOTONIC) - start_us; }
+
+static void lock_range(int file, short type) {
+  fcntl(file, F_OFD_SETLKW, &(struct flock){.l_type = type});
+}
+
 static void *brief(void *us) {
   compute((long)us);
   return NULL;
@@ -47,11 +60,14 @@ static void *worker(void *argument) {
   long number = (long)argument;
   unsigned seed = number * 7919 + 1;
   pthread_mutex_t *lock = &locks[is("two-locks") ? number % 2 : 0];
+  int file = is("file-lock") || is("range-lock") ? open("lock", O_RDWR | O_CREAT, 0600) : -1;
   pthread_setname_np(pthread_self(), "worker");
   while (is("one-busy") && number > 0) pause();
   for (;;) {
     long work = work_us / 2 + rand_r(&seed) % (work_us + 1);
     long rest = rest_us / 2 + rand_r(&seed) % (rest_us + 1);
+    if (is("pause") && age_us() > 3800000 && age_us() < 6799000) usleep(6800000 - age_us());
+    while (is("doze") && age_us() > 3800000 && age_us() < 5300000) usleep(1000);
     if (is("free") || is("one-busy")) {
       compute(work);
     } else if (is("phases")) {
@@ -59,6 +75,14 @@ static void *worker(void *argument) {
     } else if (is("churn")) {
       pthread_t child;
       if (pthread_create(&child, NULL, brief, (void *)work) == 0) pthread_join(child, NULL);
+    } else if (is("file-lock")) {
+      flock(file, LOCK_EX);
+      compute(work);
+      flock(file, LOCK_UN);
+    } else if (is("range-lock")) {
+      lock_range(file, F_WRLCK);
+      compute(work);
+      lock_range(file, F_UNLCK);
     } else {
       pthread_mutex_lock(lock);
       compute(work);
@@ -75,6 +99,13 @@ int main(int count, char **arguments) {
   threads = atol(arguments[2]);
   work_us = atol(arguments[3]);
   rest_us = atol(arguments[4]);
+  start_us = micros(CLOCK_MONOTONIC);
+  if (is("inherit")) {
+    pthread_mutexattr_t attributes;
+    pthread_mutexattr_init(&attributes);
+    pthread_mutexattr_setprotocol(&attributes, PTHREAD_PRIO_INHERIT);
+    pthread_mutex_init(&locks[0], &attributes);
+  }
   if (is("pinned")) {
     cpu_set_t one;
     CPU_ZERO(&one);
