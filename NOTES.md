@@ -8,6 +8,8 @@ SPEC.md gives no numbers. These are the readings that were chosen, and the owner
 - When does a turn become a "phase"? When two threads don't swap back and forth within half a second.
 - Is a thread that's pinned to a processor of its own "confined"? Yes, so it's never blamed, even if it does share a lock.
 - Should a lock that one thread never lets go of be reported? No, since its pairs have no observations. The table still shows where the others sleep.
+- When has a whole group "stopped work"? In any sample with no member busy, however brief the gap. Its sleep also isn't counted in a window in which it used under a tenth of a processor, since it's then only waking to look for work.
+- How much sleep has to be hidden before the figures are "at least"? Over a tenth of the group's sleep while at work. Hidden sleep never adds to the speed.
 
 ## Rules that must always hold
 1. A thread that's confined to one processor is never blamed on a lock.
@@ -17,6 +19,8 @@ SPEC.md gives no numbers. These are the readings that were chosen, and the owner
 5. A reported group's combined use stays near one processor.
 6. I'm never told to keep no threads, or more than the group has.
 7. Watching a program never changes or stops it.
+8. Time that my threads spend waiting on something other than a lock is never taken for time that one thread would save.
+9. Waiting for the lock never makes a thread seem worth keeping.
 
 ## Other rules
 - A PID may be that of any thread, and the whole process is watched.
@@ -29,7 +33,9 @@ SPEC.md gives no numbers. These are the readings that were chosen, and the owner
 - A group's time together is the windows in which at least two members were busy.
 - A thread is in at most one group, and larger groups are taken first.
 - Where threads sleep is only evidence, and never decides who's in a group. A lock is "likely" if every member slept on one futex, which had at least a quarter of the looks.
+- A mutex that inherits priority is a futex, and both `flock` and `fcntl` locks are file locks.
+- The report names the gain from overlapping waits whenever it rounds to 0.01 or more.
 - Time that a thread spends in the kernel, handing a lock over, counts as work.
 - `--pairs` leaves out pairs in separate phases, and threads that were set aside.
 - Each thread takes two open files. If the system's limit is too low for that, the watch fails and says so.
-- A sample takes a few microseconds for each thread, so a process with thousands gets fewer samples than `--every` asks for.
+- A sample takes a few microseconds for each thread, and a few more for each that has just fallen asleep, so a process with thousands gets fewer samples than `--every` asks for.
