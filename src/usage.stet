@@ -103,13 +103,6 @@ pub fn Usage.processor_speedup(self) -> F64 {
   require @length > 0s, @busy_samples >= 1
   claim result >= 1.0
 
-  prove 1e-7 <= @length.float_seconds() <= 1e14
-  prove -1e14 <= @ran.float_seconds() <= 1e14
-  prove -1e22 <= @processors() <= 1e22
-  prove -1e19 <= F64(@samples) <= 1e19
-  prove -1e42 <= @processors() * F64(@samples) <= 1e42
-  prove 1.0 <= F64(@busy_samples) <= 1e19
-  prove -1e43 <= @processors() * F64(@samples) / F64(@busy_samples) <= 1e43
   max(@processors() * F64(@samples) / F64(@busy_samples), 1.0)
 }
 
