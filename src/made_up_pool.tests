@@ -1,13 +1,11 @@
 // Acts out a pool of threads that share a lock, in the /proc of a simulated machine. It counts the
 // jobs that they finish, so its true speed is known without reasoning about waits.
 import random { Rng }
-import sim
 import sockets { FakeSignals }
 import system { FakeDisk }
 import tasks
-import ./process { Process }
+import ./made_up_proc { record_for, show, start_process, start_thread }
 import ./report
-import ./sampler { Schedule }
 
 with Fs, Disk, FileInfo, FileControl = FakeDisk.new(), Signals = FakeSignals.new()
 
@@ -43,13 +41,8 @@ type Run {
 
 // The pool is process 70, and its threads get the ids 71 and up.
 pub fn watch(pool: Pool, length: Duration) -> Outcome {
-  sim.set_max_delay(0s)
-  Fs.write_file("/sys/devices/system/cpu/online", "0-3\n")
-  Fs.write_file("/proc/70/status", "Tgid:\t70\n")
-  for id in 70..=70 + pool.threads + pool.idle_threads {
-    Fs.write_file("/proc/70/task/{id}/status", "Cpus_allowed_list:\t0-3\n")
-    show(id, "S", 0s, "pipe_read")
-  }
+  start_process()
+  for id in 71..=70 + pool.threads + pool.idle_threads { start_thread(id) }
 
   (text, jobs) = tasks.all(() => report_on(length), () => count_jobs(pool, length))
   alone = (length - pool.pause).float_seconds() / (pool.hold + pool.rest).float_seconds()
@@ -57,11 +50,8 @@ pub fn watch(pool: Pool, length: Duration) -> Outcome {
 }
 
 fn report_on(length: Duration) -> Text {
-  process = Process.open(70)
-  schedule = Schedule { length, window: 500ms, mean_gap: 2ms }
-  (recording, ending) =
-    sockets.receive_signals([:int], signals => sampler.record(process, schedule, signals))
-  report.write(process.id, recording, ending, false)
+  (recording, ending) = record_for(length)
+  report.write(70, recording, ending, false)
 }
 
 fn count_jobs(pool: Pool, length: Duration) -> Int {
@@ -118,12 +108,6 @@ fn Run.set(edit self, number: Size, step: Step, until: Duration, wchan: Str) {
     ran,
     if @pool.is_hidden { "0" } else { wchan },
   )
-}
-
-fn show(id: Int, state: Str, ran: Duration, wchan: Str) {
-  Fs.write_file("/proc/70/task/{id}/stat", "{id} (worker) {state} 1 70")
-  Fs.write_file("/proc/70/task/{id}/schedstat", "{ran.micros() * 1000} 0 1\n")
-  Fs.write_file("/proc/70/task/{id}/wchan", wchan)
 }
 
 // These two read the figures of the report's first group.

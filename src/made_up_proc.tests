@@ -1,0 +1,42 @@
+// Shows process 70 in the /proc of a simulated machine, which has four processors.
+import sim
+import sockets { FakeSignals }
+import system { FakeDisk }
+import ./process { Process }
+import ./recording { Recording }
+import ./sampler { Ending, Schedule }
+
+with Fs, Disk, FileInfo, FileControl = FakeDisk.new(), Signals = FakeSignals.new()
+
+// The process starts with one thread, 70, which sleeps on a pipe.
+pub fn start_process() {
+  sim.set_max_delay(0s)
+  Fs.write_file("/sys/devices/system/cpu/online", "0-3\n")
+  Fs.write_file("/proc/70/status", "Tgid:\t70\n")
+  start_thread(70)
+}
+
+pub fn start_thread(id: Int) {
+  allow(id, "0-3")
+  show(id, "S", 0s, "pipe_read")
+}
+
+pub fn allow(id: Int, processors: Str) {
+  Fs.write_file("/proc/70/task/{id}/status", "Cpus_allowed_list:\t{processors}\n")
+}
+
+pub fn show(id: Int, state: Str, ran: Duration, wchan: Str = "0", waited: Duration = 0s) {
+  Fs.write_file("/proc/70/task/{id}/stat", "{id} (worker) {state} 1 70")
+  Fs.write_file(
+    "/proc/70/task/{id}/schedstat",
+    "{ran.micros() * 1000} {waited.micros() * 1000} 1\n",
+  )
+  Fs.write_file("/proc/70/task/{id}/wchan", wchan)
+}
+
+// Samples the process as the command does by default.
+pub fn record_for(length: Duration) -> (Recording, Ending) {
+  process = Process.open(70)
+  schedule = Schedule { length, window: 500ms, mean_gap: 2ms }
+  sockets.receive_signals([:int], signals => sampler.record(process, schedule, signals))
+}

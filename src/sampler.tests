@@ -1,0 +1,125 @@
+// These tests change a simulated /proc while it's sampled, and look at what was recorded.
+import sockets { FakeSignals }
+import system { FakeDisk }
+import ./made_up_proc { allow, record_for, show, start_process, start_thread }
+import ./standing { Standing }
+
+with Fs, Disk, FileInfo, FileControl = FakeDisk.new(), Signals = FakeSignals.new()
+
+fn record_during(length: Duration, script: fn()) -> Recording {
+  ((recording, _), _) = tasks.all(() => record_for(length), script)
+  recording
+}
+
+fn wait(length: Duration) { expect tasks.sleep(length) is :woke }
+
+test "each window gets what the counters gained in it, and nothing from before the watch" {
+  start_process()
+  show(70, "R", 9s, waited: 7s)
+  recording = record_during(1400ms, () => {
+    wait(250ms)
+    show(70, "R", 9s + 100ms, waited: 7s + 30ms)
+    wait(1s)
+    show(70, "R", 9s + 120ms, waited: 7s + 330ms)
+  })
+
+  expect recording.threads[0].activity.map((_, each) => (each.ran, each.waited))
+    == [(100ms, 30ms), (0s, 0s), (20ms, 300ms)]
+}
+
+test "a thread is starved if the kernel counts more waiting than the samples show" {
+  start_process()
+  show(70, "R", 0s)
+  (waited, expected) = each((400ms, Standing.candidate), (401ms, Standing.starved))
+  recording = record_during(1s, () => {
+    wait(500ms)
+    show(70, "S", 400ms, waited: waited)
+  })
+
+  expect standing.of(recording, recording.threads[0]) == expected
+}
+
+test "a thread that starts during the watch is sampled from the next window" {
+  start_process()
+  recording = record_during(2s, () => {
+    wait(700ms)
+    start_thread(71)
+    show(71, "R", 250ms)
+    wait(1s)
+    show(71, "R", 950ms)
+  })
+
+  expect recording.threads.map(thread => thread.id) == [70, 71]
+  expect recording.threads[1].activity.map((window, each) => (window, each.busy.size, each.ran))
+    == [(2, recording.windows[2].samples, 0s), (3, recording.windows[3].samples, 700ms)]
+}
+
+test "a thread that ends keeps what it did, and the others go on" {
+  start_process()
+  start_thread(71)
+  show(71, "R", 0s)
+  recording = record_during(2s, () => {
+    wait(600ms)
+    show(71, "R", 600ms)
+    wait(100ms)
+    show(71, "Z", 600ms)
+  })
+
+  expect recording.length() >= 2s
+  expect recording.threads.map(thread => (thread.id, thread.ran())) == [(70, 0s), (71, 600ms)]
+  expect recording.threads[1].activity.keys() == [0, 1]
+}
+
+test "the watch ends when the process does" {
+  start_process()
+  ((recording, ending), _) = tasks.all(
+    () => record_for(10s),
+    () => {
+      wait(700ms)
+      show(70, "Z", 0s)
+    },
+  )
+
+  expect ending == :process_ended
+  expect 700ms <= recording.length() < 750ms
+}
+
+test "a thread that takes over another's id is recorded apart from it" {
+  start_process()
+  start_thread(71)
+  show(70, "R", 5s, waited: 5s)
+  (ran, waited) = each((1s, 6s), (6s, 1s))
+  recording = record_during(1s, () => {
+    wait(200ms)
+    show(70, "R", ran, waited: waited)
+    wait(500ms)
+    show(70, "R", ran + 40ms, waited: waited + 10ms)
+  })
+
+  expect recording.threads.map(thread => (thread.id, thread.ran(), thread.waited()))
+    == [(70, 0s, 0s), (71, 0s, 0s), (70, 40ms, 10ms)]
+}
+
+test "a thread is confined if it's pinned when it's found, though not for long" {
+  start_process()
+  allow(70, "2")
+  recording = record_during(1s, () => {
+    wait(100ms)
+    allow(70, "0-3")
+  })
+
+  expect recording.threads[0].fewest_processors == 1
+}
+
+test "a thread is confined if it's pinned for its one window of work, after a long rest" {
+  start_process()
+  recording = record_during(3s, () => {
+    wait(1700ms)
+    allow(70, "2")
+    show(70, "S", 20ms)
+    wait(500ms)
+    allow(70, "0-3")
+  })
+
+  expect recording.threads[0].fewest_processors == 1
+}
