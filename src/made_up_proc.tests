@@ -34,9 +34,9 @@ pub fn show(id: Int, state: Str, ran: Duration, wchan: Str = "0", waited: Durati
   Fs.write_file("/proc/70/task/{id}/wchan", wchan)
 }
 
-// Samples the process as the command does by default.
-pub fn record_for(length: Duration) -> (Recording, Ending) {
+// The simulated clock rounds each wait up to a whole millisecond, so gaps of 2 ms average 2.5 ms.
+pub fn record_for(length: Duration, mean_gap: Duration = 2ms) -> (Recording, Ending) {
   process = Process.open(70)
-  schedule = Schedule { length, window: 500ms, mean_gap: 2ms }
+  schedule = Schedule { length, window: 500ms, mean_gap }
   sockets.receive_signals([:int], signals => sampler.record(process, schedule, signals))
 }

@@ -1,7 +1,10 @@
 // These tests change a simulated /proc while it's sampled, and look at what was recorded.
+import clock { FakeRandom }
+import sim
 import sockets { FakeSignals }
 import system { FakeDisk }
 import ./made_up_proc { allow, record_for, show, start_process, start_thread }
+import ./recording { Wait }
 import ./standing { Standing }
 
 with Fs, Disk, FileInfo, FileControl = FakeDisk.new(), Signals = FakeSignals.new()
@@ -122,4 +125,92 @@ test "a thread is confined if it's pinned for its one window of work, after a lo
   })
 
   expect recording.threads[0].fewest_processors == 1
+}
+
+test "the gaps between samples are exponential, with the mean that was asked for"
+    with Random = FakeRandom { seed: 1 } {
+  mean = each(200us, 2ms, 1s)
+  gaps = List.filled_by(10_000, _ => random_gap(mean))
+  expect mean * 9700 <= gaps.sum() <= mean * 10_300
+  for tenths in [1, 5, 10, 20, 40] {
+    longer = F64(gaps.count(gap => gap > mean * tenths / 10)) / 10_000.0
+    expect (longer - (-F64(tenths) / 10.0).exp()).abs() < 0.015
+  }
+}
+
+test "a pause includes the fraction of a millisecond" {
+  sim.set_max_delay(0s)
+  gap = each(300us, 2300us)
+  start = Clock.monotonic()
+  expect not sockets.receive_signals([:int], signals => pause(gap, signals))
+  expect gap <= Clock.monotonic() - start < gap + 1ms
+}
+
+// Samples at fixed gaps would find this thread always busy, or never.
+test "a thread whose rhythm matches the samples is seen busy for its true share of the time" {
+  start_process()
+  period = each(20ms, 40ms)
+  ((recording, _), _) = tasks.all(
+    () => record_for(80s, mean_gap: 40ms),
+    () => {
+      for _ in 0..80s / period {
+        show(70, "R", 0s)
+        wait(period / 4)
+        show(70, "S", 0s)
+        wait(period * 3 / 4)
+      }
+    },
+  )
+
+  expect 1850 <= recording.samples() <= 2150
+  expect 21 <= 100 * recording.threads[0].busy_samples() / recording.samples() <= 28
+}
+
+test "a sleep's cause is asked for again, if the kernel didn't show it at first" {
+  start_process()
+  show(70, "S", 0s, "0")
+  (wchan, cause) = each(("pipe_read", Cause.job), ("futex_do_wait", Cause.turn))
+  hidden_for = each(10ms, 100ms)
+  recording = record_during(1s, () => {
+    wait(hidden_for)
+    show(70, "S", 0s, wchan)
+  })
+
+  [unseen, seen] = recording.threads[0].waits else panic("{recording.threads[0].waits}")
+  expect (unseen.start, unseen.cause) == (0, :unseen)
+  expect seen == Wait { start: unseen.end, end: recording.samples(), cause }
+
+  // The time between questions doubles, so the answer is late by no more than it was hidden.
+  expect unseen.end <= 2 * (hidden_for / 2ms)
+}
+
+test "each sleep gets its own cause, though no sample saw the thread run between them" {
+  start_process()
+  recording = record_during(1s, () => {
+    wait(250ms)
+    show(70, "S", 1us, "futex_do_wait")
+    wait(250ms)
+    show(70, "D", 2us, "folio_wait_bit_common")
+    wait(250ms)
+    show(70, "S", 3us, "0")
+  })
+
+  waits = recording.threads[0].waits
+  expect waits.map(each => each.cause) == [:job, :turn, :job, :unseen]
+  expect waits.sum(each => each.end - each.start) == recording.samples()
+}
+
+test "a thread isn't asleep while it's busy or stopped, though its counters stand still" {
+  start_process()
+  state = each("R", "T")
+  recording = record_during(1500ms, () => {
+    wait(500ms)
+    show(70, state, 0s, "pipe_read")
+    wait(500ms)
+    show(70, "S", 0s, "pipe_read")
+  })
+
+  [before, after] = recording.threads[0].waits else panic("{recording.threads[0].waits}")
+  expect 160 <= after.start - before.end <= 240
+  expect recording.threads[0].sightings() == if state == "R" { after.start - before.end } else { 0 }
 }
