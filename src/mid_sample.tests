@@ -1,0 +1,96 @@
+// These tests change a simulated /proc between one read and the next, as a real kernel does. No
+// simulated time passes within a sample, so a task couldn't do that.
+import sockets { FakeSignals }
+import system { At, FakeDisk, FileAccess, OpenFile, OpenMode }
+import ./made_up_proc { record_for, show, start_process, start_thread }
+
+with Fs, Disk, FileInfo, FileControl = FakeDisk.new(), Signals = FakeSignals.new()
+
+// This stands between the sampler and the files that it keeps open.
+type Kernel {
+  // If it's set, thread 71 is busy for just the first read of each sample.
+  wakes_briefly: Bool = false,
+  last_wake: MonotonicTime? = none,
+
+  reads_until_exit: Int = Int.max_value(),
+}
+
+Kernel is Disk {
+  fn read_at(edit self, file: OpenFile, at: Int, edit into: [u8]) -> Disk.read_at {
+    if @reads_until_exit == 0 { return :failed(:other) }  // This is "no such process".
+
+    result = Disk.read_at(file, at, edit into)
+    if @wakes_briefly and into.starts_with("71 (worker) S") and @last_wake != Clock.monotonic() {
+      @last_wake = Clock.monotonic()
+      into["71 (worker) ".size] = 'R'
+    }
+
+    @reads_until_exit -= 1
+    if @reads_until_exit == 0 {
+      Fs.files.retain((path, _) => not path.starts_with("/proc/70/"))
+    }
+
+    result
+  }
+
+  fn read_at_yielding(
+    edit self,
+    file: OpenFile,
+    at: Int,
+    edit into: [u8],
+  ) -> Disk.read_at_yielding {
+    match @read_at(file, at, edit into) {
+      :ok(size) => :ok(size)
+      :failed(reason) => :failed(reason)
+    }
+  }
+
+  forward open,
+    open_like,
+    open_to_change,
+    open_above,
+    save_target,
+    draft,
+    draft_in_turn,
+    draft_like,
+    create_to_replace,
+    publish,
+    copy_range,
+    write_at,
+    sync,
+    sync_yielding,
+    resize,
+    reserve,
+    truncate_and_reopen,
+    size,
+    stat_file,
+    lock,
+    is_locked,
+    sync_parent,
+    unlink,
+    keep_open,
+    free_space,
+    close,
+    real_path
+}
+
+test "a waiter that wakes for a moment isn't busy together with the lock's holder" {
+  start_process()
+  start_thread(71)
+  show(70, "R", 0s)
+  (recording, _) = with Disk = Kernel { wakes_briefly: true } { record_for(1s, mean_gap: 20ms) }
+  [holder, waiter] = recording.threads else panic("there are two threads")
+  expect holder.busy_samples() == recording.samples()
+  expect waiter.busy_samples() == 0
+  expect waiter.sightings() == recording.samples()
+}
+
+// These reads cover finding the two threads, and several samples.
+test "a process may end at any read, which isn't a failure" {
+  start_process()
+  start_thread(71)
+  show(70, "R", 0s)
+  (recording, ending) = with Disk = Kernel { reads_until_exit: each(1..30) } { record_for(10s) }
+  expect ending == :process_ended
+  expect recording.length() < 500ms
+}
