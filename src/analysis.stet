@@ -2,7 +2,7 @@
 // recording.
 import ./pair { Pair, never_interleave, passes }
 import ./recording { Recording, Thread }
-import ./standing
+import ./standing { could_run_freely }
 import ./usage { Usage, is_steady }
 
 // The chance that any two unrelated threads pass for rivals. All of the pairs share it.
@@ -15,10 +15,6 @@ pub type Pairs = Map<(Size, Size), Pair>
 pub data Group { members: List<Size>, usage: Usage }
 
 pub data Analysis { max_chance: F64, pairs: Pairs, groups: List<Group> }
-
-spec fn could_run_freely(thread: Thread) -> Bool {
-  thread.fewest_processors > 1 and thread.waited() <= thread.ran()
-}
 
 spec fn are_all_rivals(pairs: Pairs, members: [Size]) -> Bool {
   every a in members {
@@ -41,7 +37,7 @@ pub fn analyze(recording: Recording) -> Analysis {
   // Nobody is blamed who's confined to one processor, or who mostly waits for one.
   claim every group in result.groups {
     every member in group.members {
-      member < recording.threads.size and could_run_freely(recording.threads[member])
+      member < recording.threads.size and could_run_freely(recording, recording.threads[member])
     }
   }
 
@@ -85,7 +81,7 @@ pub fn analyze(recording: Recording) -> Analysis {
 
 fn find_candidates(recording: Recording) -> List<Size> {
   claim every index in result {
-    index < recording.threads.size and could_run_freely(recording.threads[index])
+    index < recording.threads.size and could_run_freely(recording, recording.threads[index])
   }
 
   var candidates = List<Size>()

@@ -34,6 +34,12 @@ test "a confined thread and a starved one are left out, though they take turns w
   expect groups_in(recording) == [[0, 1, 3, 4, 6, 7]]
 }
 
+test "a thread that's held back by a quota is left out, though the kernel counted no wait" {
+  var recording = behind_one_lock(8)
+  for window in 0..20 { recording.threads[5].activity[window].ran /= 3 }
+  expect groups_in(recording) == [[0, 1, 2, 3, 4, 6, 7]]
+}
+
 test "a rival's rival isn't in the group" {
   // Thread 0 takes turns with 1 and with 2, but those two work together.
   var rng = random.new(1)

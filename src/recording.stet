@@ -36,6 +36,8 @@ pub fn Recording.length(self) -> Duration {
 pub fn Recording.samples(self) -> Int { @windows.sum(window => window.samples) }
 
 pub fn Thread.busy_samples(self) -> Int {
+  claim result == @activity.values().sum(activity => activity.busy.size)
+
   var total = 0
   for _, activity in @activity { total += activity.busy.size }
   total
@@ -61,12 +63,16 @@ pub fn Thread.add_wait(edit self, sample: Size, cause: Cause) {
 }
 
 pub fn Thread.ran(self) -> Duration {
+  claim result == @activity.values().sum(activity => activity.ran)
+
   var total = 0s
   for _, activity in @activity { total += activity.ran }
   total
 }
 
 pub fn Thread.waited(self) -> Duration {
+  claim result == @activity.values().sum(activity => activity.waited)
+
   var total = 0s
   for _, activity in @activity { total += activity.waited }
   total

@@ -196,6 +196,15 @@ fn Sampler.close_window(edit self, window: Window) {
 
 // Returns what the thread did in the current window, and starts its next.
 fn Watched.take_activity(edit self) -> Activity {
+  // All that the counters gained goes to this window, and none of it to the next.
+  claim result.ran == old @latest.ran - old @at_window_start.ran
+  claim result.waited == old @latest.waited - old @at_window_start.waited
+  claim @at_window_start == old @latest and @latest == old @latest
+
+  // So do the samples.
+  claim result.busy == old @busy and result.fleeting == old @fleeting
+  claim @busy.is_empty() and @fleeting.is_empty()
+
   at_start = replace(edit @at_window_start, @latest)
   Activity {
     busy: replace(edit @busy, []),

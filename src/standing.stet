@@ -7,9 +7,31 @@ pub const min_expected_overlaps = 10
 
 pub type Standing = candidate | confined | starved | seldom_busy
 
+// How long the samples show the thread to have been running or ready to.
+pub spec fn time_seen_busy(recording: Recording, thread: Thread) -> Duration {
+  thread.activity.entry_list().sum(entry => {
+    if recording.windows.get(entry.key) is some(window) and window.samples > 0 {
+      window.length * (entry.value.busy.size + entry.value.fleeting.size) / window.samples
+    } else {
+      0s
+    }
+  })
+}
+
+// It isn't confined, and it ran for at least as long as it waited, by the kernel's count and by the
+// samples. Only the samples may show time that was lost to a CPU quota.
+pub spec fn could_run_freely(recording: Recording, thread: Thread) -> Bool {
+  thread.fewest_processors > 1
+    and thread.waited() <= thread.ran()
+    and time_seen_busy(recording, thread).micros() <= 2 * thread.ran().micros()
+}
+
+pub spec fn may_be_compared(recording: Recording, thread: Thread) -> Bool {
+  could_run_freely(recording, thread) and thread.busy_samples() >= 10
+}
+
 pub fn of(recording: Recording, thread: Thread) -> Standing {
-  claim if result is :candidate { thread.fewest_processors > 1 }
-  claim if result is :candidate { thread.waited() <= thread.ran() }
+  claim (result is :candidate) == may_be_compared(recording, thread)
 
   // Two threads can't be expected to overlap more often than either one is busy.
   if thread.busy_samples() < min_expected_overlaps { return :seldom_busy }
@@ -26,7 +48,7 @@ pub fn of(recording: Recording, thread: Thread) -> Standing {
 // The kernel counts a wait only once it's over, and may leave out time lost to a CPU quota. So this
 // also works it out from the samples, as the time spent busy without running, and takes the larger.
 pub fn time_queued(recording: Recording, thread: Thread) -> Duration {
-  claim result >= thread.waited()
+  claim result == max(thread.waited(), time_seen_busy(recording, thread) - thread.ran())
 
   var busy = 0s
   for index, activity in thread.activity {
