@@ -2,7 +2,7 @@
 // recording.
 import ./pair { Pair, never_interleave, passes }
 import ./recording { Recording, Thread }
-import ./standing { could_run_freely }
+import ./standing { could_run_freely, may_be_compared }
 import ./usage { Usage, is_steady }
 
 // The chance that any two unrelated threads pass for rivals. All of the pairs share it.
@@ -15,6 +15,11 @@ pub type Pairs = Map<(Size, Size), Pair>
 pub data Group { members: List<Size>, usage: Usage }
 
 pub data Analysis { max_chance: F64, pairs: Pairs, groups: List<Group> }
+
+spec fn possible_pairs(recording: Recording) -> Int {
+  threads = recording.threads.count(thread => may_be_compared(recording, thread))
+  threads * (threads - 1) / 2
+}
 
 spec fn are_all_rivals(pairs: Pairs, members: [Size]) -> Bool {
   every a in members {
@@ -59,8 +64,14 @@ pub fn analyze(recording: Recording) -> Analysis {
     group.members.size >= 2 and is_steady(usage.measure(recording, group.members))
   }
 
-  // The evidence that's kept for a pair is that pair's own.
+  // The 1% of chance is divided among all the pairs that could be compared. So however many are
+  // judged, their limits add up to no more than that, apart from rounding.
+  claim result.max_chance == 0.01 / F64(max(possible_pairs(recording), 1))
   claim result.max_chance <= 0.01
+  claim result.pairs.size <= possible_pairs(recording)
+  claim result.max_chance * F64(result.pairs.size) <= 0.010_000_001
+
+  // The evidence that's kept for a pair is that pair's own.
   claim every key, found in result.pairs {
     identical(
       found,
@@ -74,7 +85,10 @@ pub fn analyze(recording: Recording) -> Analysis {
   }
 
   candidates = find_candidates(recording)
-  max_chance = max_total_chance / F64(max(candidates.size * (candidates.size - 1) / 2, 1))
+  pair_count = candidates.size * (candidates.size - 1) / 2
+  prove pair_count == possible_pairs(recording)
+  max_chance = max_total_chance / F64(max(pair_count, 1))
+  prove max_chance > 0.0
   pairs = compare_all(recording, candidates, max_chance)
   Analysis { max_chance, groups: find_groups(recording, candidates, pairs), pairs }
 }
@@ -83,6 +97,8 @@ fn find_candidates(recording: Recording) -> List<Size> {
   claim every index in result {
     index < recording.threads.size and could_run_freely(recording, recording.threads[index])
   }
+
+  claim result.size == recording.threads.count(thread => may_be_compared(recording, thread))
 
   var candidates = List<Size>()
   for index, thread in recording.threads {
@@ -104,10 +120,16 @@ fn compare_all(recording: Recording, candidates: [Size], max_chance: F64) -> Pai
       )
   }
 
+  claim 2 * result.size <= candidates.size * (candidates.size - 1)
+
   var pairs = Pairs()
-  for a in candidates {
-    for b in candidates {
-      if a >= b { continue }
+  for at, a in candidates {
+    invariant 2 * pairs.size <= at * (2 * candidates.size - at - 1)
+
+    spec before = pairs.size
+    for done, b in candidates[at + 1..] {
+      invariant pairs.size <= before + done
+
       found = pair.compare(recording, recording.threads[a], recording.threads[b], max_chance)
       if found.verdict is not :separate_phases { pairs[(a, b)] = found }
     }

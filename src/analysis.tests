@@ -40,6 +40,14 @@ test "a thread that's held back by a quota is left out, though the kernel counte
   expect groups_in(recording) == [[0, 1, 2, 3, 4, 6, 7]]
 }
 
+test "a pair that passes by itself may be chance among 780 pairs" {
+  // The first two take long turns, whose chance is 1 in 2,500. The rest are always busy.
+  (threads, verdict) = each((2, pair.Verdict.rivals), (40, pair.Verdict.may_be_chance))
+  recording =
+    made_up.record(threads, 2, (thread, sample) => thread >= 2 or sample / 25 % 2 == thread)
+  expect analyze(recording).pairs[(0, 1)].verdict == verdict
+}
+
 test "a rival's rival isn't in the group" {
   // Thread 0 takes turns with 1 and with 2, but those two work together.
   var rng = random.new(1)
