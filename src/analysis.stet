@@ -31,10 +31,26 @@ spec fn are_all_rivals(pairs: Pairs, members: [Size]) -> Bool {
   }
 }
 
+spec fn are_distinct(threads: [Size]) -> Bool {
+  every later in 0..threads.size {
+    every earlier in 0..later { threads[earlier] != threads[later] }
+  }
+}
+
+spec fn are_disjoint(groups: [Group]) -> Bool {
+  every later in 0..groups.size {
+    every earlier in 0..later {
+      every member in groups[later].members { not groups[earlier].members.has(member) }
+    }
+  }
+}
+
 spec fn is_group(recording: Recording, pairs: Pairs, threads: [Size], group: Group) -> Bool {
   group.members.size >= 2
     and every member in group.members { threads.has(member) }
+    and are_distinct(group.members)
     and are_all_rivals(pairs, group.members)
+    and group.usage == usage.measure(recording, group.members)
     and is_steady(usage.measure(recording, group.members))
 }
 
@@ -63,6 +79,13 @@ pub fn analyze(recording: Recording) -> Analysis {
   claim every group in result.groups {
     group.members.size >= 2 and is_steady(usage.measure(recording, group.members))
   }
+
+  // The use that's kept for a group, from which its speed comes, is that group's own.
+  claim every group in result.groups { group.usage == usage.measure(recording, group.members) }
+
+  // No thread is counted twice, in one group or in two.
+  claim every group in result.groups { are_distinct(group.members) }
+  claim are_disjoint(result.groups)
 
   // The 1% of chance is divided among all the pairs that could be compared. So however many are
   // judged, their limits add up to no more than that, apart from rounding.
@@ -141,15 +164,21 @@ fn compare_all(recording: Recording, candidates: [Size], max_chance: F64) -> Pai
 pub fn pair_of(pairs: Pairs, a: Size, b: Size) -> Pair? { pairs.get((min(a, b), max(a, b))) }
 
 fn are_rivals(pairs: Pairs, a: Size, b: Size) -> Bool {
-  pair_of(pairs, a, b) is some(found) and found.verdict is :rivals
+  a != b and pair_of(pairs, a, b) is some(found) and found.verdict is :rivals
 }
 
 // Takes the largest group that it can find, again and again, from the threads that are left.
 fn find_groups(recording: Recording, candidates: [Size], pairs: Pairs) -> List<Group> {
   claim every group in result { is_group(recording, pairs, candidates, group) }
+  claim are_disjoint(result)
 
   var groups = List<Group>(), left = most_rivals_first(candidates, pairs)
   while largest_group(recording, left, pairs) is some(group) {
+    invariant are_disjoint(groups)
+    invariant every earlier in groups {
+      every thread in left { not earlier.members.has(thread) }
+    }
+
     left.retain(thread => not group.members.has(thread))
     groups.push(group)
   }
@@ -184,11 +213,13 @@ fn largest_group(recording: Recording, threads: [Size], pairs: Pairs) -> Group? 
 
 // Starts from `seed`, and adds each thread that's a rival of all those so far.
 fn gather_rivals(seed: Size, threads: [Size], pairs: Pairs) -> List<Size> {
-  claim are_all_rivals(pairs, result)
+  claim are_all_rivals(pairs, result) and are_distinct(result)
   claim every member in result { member == seed or threads.has(member) }
 
   var members: List<Size> = [seed]
   for thread in threads {
+    invariant are_distinct(members)
+
     if members.all(member => are_rivals(pairs, member, thread)) { members.push(thread) }
   }
 
