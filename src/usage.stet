@@ -1,5 +1,6 @@
 // Measures how much of the processors a set of threads used together, and what that implies.
 import ./recording { Recording, Wait, Window, processors }
+import ./usage_spec { adds_up, is_any_busy, members_working, samples_busy, time_run, time_together }
 
 // A thread is worth keeping if it adds at least this share of one thread's speed.
 const worthwhile_gain = 0.1
@@ -21,6 +22,9 @@ pub data Waits { turn: Size = 0, job: Size = 0, unseen: Size = 0 }
 
 // `members` are positions among the recording's threads.
 pub fn measure(recording: Recording, members: [Size]) -> Usage {
+  // The use comes from every window in which two were busy, and from no other.
+  claim adds_up(result, time_together(recording, members, recording.windows.size))
+
   // Sleep that's a wait for a lock, or that wasn't seen, is never taken for part of the job.
   claim if every member in members {
     every wait in recording.threads[member].waits { wait.cause is not :job }
@@ -30,18 +34,16 @@ pub fn measure(recording: Recording, members: [Size]) -> Usage {
 
   var usage = Usage {}, at_work = List<Size>(), window_start: Size = 0
   for index, window in recording.windows {
-    var ran = 0s, working = 0, busy = Set<Size>()
-    for member in members {
-      activity = recording.threads[member].activity.get(index) else continue
-      ran += activity.ran
-      busy.extend(activity.busy)
-      busy.extend(activity.fleeting)
-      if not activity.busy.is_empty() { working += 1 }
-    }
+    invariant adds_up(usage, time_together(recording, members, index))
+    invariant window_start == recording.windows[..index].sum(each => each.samples)
 
-    if working >= 2 { usage.add(window, ran, busy.size) }
-    if working >= 2 and not has_stopped_work(ran, window.length) {
-      for sample in busy.keys().sorted() { at_work.push(window_start + sample) }
+    if count_working(recording, members, index) >= 2 {
+      ran = total_ran(recording, members, index)
+      busy = find_busy_samples(recording, members, index)
+      usage.add(window, ran, busy.size)
+      if not has_stopped_work(ran, window.length) {
+        for sample in busy { at_work.push(window_start + sample) }
+      }
     }
 
     window_start += window.samples
@@ -52,6 +54,56 @@ pub fn measure(recording: Recording, members: [Size]) -> Usage {
   }
 
   usage
+}
+
+fn count_working(recording: Recording, members: [Size], index: Size) -> Size {
+  claim result == members_working(recording, members, index)
+
+  members.count(member => {
+    recording.threads[member].activity.get(index) is some(activity) and not activity.busy.is_empty()
+  })
+}
+
+fn total_ran(recording: Recording, members: [Size], index: Size) -> Duration {
+  claim result == time_run(recording, members, index)
+
+  members.sum(member => recording.threads[member].activity.get(index)?.ran else 0s)
+}
+
+// Returns the window's samples in which any member was seen busy, in order.
+fn find_busy_samples(recording: Recording, members: [Size], index: Size) -> List<Size> {
+  claim result == samples_busy(recording, members, index, recording.windows[index].samples)
+
+  var is_busy = List.filled(recording.windows[index].samples, false)
+  for done, member in members {
+    invariant is_busy.size == recording.windows[index].samples
+    invariant every sample, mark in is_busy {
+      mark == is_any_busy(recording, members[..done], index, sample)
+    }
+
+    activity = recording.threads[member].activity.get(index) else continue
+    mark_all(edit is_busy, activity.busy)
+    mark_all(edit is_busy, activity.fleeting)
+  }
+
+  var busy = List<Size>()
+  for sample, mark in is_busy {
+    invariant busy == samples_busy(recording, members, index, sample)
+
+    if mark { busy.push(sample) }
+  }
+
+  busy
+}
+
+fn mark_all(edit marks: [Bool], positions: [Size]) {
+  claim every at, mark in marks { mark == ((old marks)[at] or positions.has(at)) }
+
+  for done, position in positions {
+    invariant every at, mark in marks { mark == ((old marks)[at] or positions[..done].has(at)) }
+
+    marks[position] = true
+  }
 }
 
 // `at_work` has to be in order.

@@ -1,4 +1,5 @@
 import ./made_up
+import ./recording { Activity }
 
 // Two threads split every 100 samples evenly, and the second also takes `extra` of the first one's.
 fn with_overlap(extra: Int) -> Usage {
@@ -47,6 +48,17 @@ test "an average of one processor isn't enough, unless it stays there" {
 
 test "windows in which the threads are idle don't count" {
   expect is_near_one_with([0, 0, 0, 100, 100, 0])
+}
+
+test "windows in which one thread works alone don't count" {
+  // Together they use 0.4 of a processor, and then the first uses a whole one by itself.
+  var recording = made_up.record(2, 10, (thread, sample) => {
+    if sample < 500 { sample % 5 == thread } else { thread == 0 }
+  })
+
+  recording.threads[1].activity[9] = Activity { busy: [], fleeting: [7], ran: 1ms, waited: 0s }
+  expect measure(recording, [0, 1])
+    == Usage { length: 1s, ran: 400ms, samples: 500, busy_samples: 200 }
 }
 
 test "fleeting samples count as busy time, and so aren't mistaken for parallel work" {
