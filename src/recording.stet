@@ -17,7 +17,7 @@ pub data Thread {
 
 // The samples from `start` up to `end` found a thread asleep. They're numbered from the watch's
 // start.
-pub data Wait { start: Size, end: Size, cause: Cause }
+pub data Wait { start: Size, end: Size, cause: Cause } where start <= end
 
 // What one thread did in one window.
 pub data Activity {

@@ -1,6 +1,10 @@
 // Measures how much of the processors a set of threads used together, and what that implies.
+import ./procfs { Cause }
 import ./recording { Recording, Wait, Window, processors }
-import ./usage_spec { adds_up, is_any_busy, members_working, samples_busy, time_run, time_together }
+import ./usage_spec {
+  adds_up, is_any_busy, members_working, samples_at_work, samples_busy, samples_during, time_asleep,
+  time_run, time_together,
+}
 
 // A thread is worth keeping if it adds at least this share of one thread's speed.
 const worthwhile_gain = 0.1
@@ -23,7 +27,13 @@ pub data Waits { turn: Size = 0, job: Size = 0, unseen: Size = 0 }
 // `members` are positions among the recording's threads.
 pub fn measure(recording: Recording, members: [Size]) -> Usage {
   // The use comes from every window in which two were busy, and from no other.
-  claim adds_up(result, time_together(recording, members, recording.windows.size))
+  spec together = time_together(recording, members, recording.windows.size)
+  claim adds_up(result, together)
+
+  // All of the members' sleep while they're at work is counted, each kind by itself.
+  claim result.waits.job == time_asleep(recording, members, samples_at_work(together), :job)
+  claim result.waits.turn == time_asleep(recording, members, samples_at_work(together), :turn)
+  claim result.waits.unseen == time_asleep(recording, members, samples_at_work(together), :unseen)
 
   // Sleep that's a wait for a lock, or that wasn't seen, is never taken for part of the job.
   claim if every member in members {
@@ -36,21 +46,25 @@ pub fn measure(recording: Recording, members: [Size]) -> Usage {
   for index, window in recording.windows {
     invariant adds_up(usage, time_together(recording, members, index))
     invariant window_start == recording.windows[..index].sum(each => each.samples)
+    invariant at_work == samples_at_work(time_together(recording, members, index))
+    invariant at_work.is_sorted() and every sample in at_work { sample < window_start }
 
     if count_working(recording, members, index) >= 2 {
       ran = total_ran(recording, members, index)
       busy = find_busy_samples(recording, members, index)
       usage.add(window, ran, busy.size)
       if not has_stopped_work(ran, window.length) {
-        for sample in busy { at_work.push(window_start + sample) }
+        at_work.append(busy.map(sample => window_start + sample))
       }
     }
 
     window_start += window.samples
   }
 
-  for member in members {
-    for wait in recording.threads[member].waits { usage.waits.add(wait, at_work) }
+  usage.waits = Waits {
+    turn: count_asleep(recording, members, at_work, :turn),
+    job: count_asleep(recording, members, at_work, :job),
+    unseen: count_asleep(recording, members, at_work, :unseen),
   }
 
   usage
@@ -73,6 +87,7 @@ fn total_ran(recording: Recording, members: [Size], index: Size) -> Duration {
 // Returns the window's samples in which any member was seen busy, in order.
 fn find_busy_samples(recording: Recording, members: [Size], index: Size) -> List<Size> {
   claim result == samples_busy(recording, members, index, recording.windows[index].samples)
+  claim result.is_sorted() and every sample in result { sample < recording.windows[index].samples }
 
   var is_busy = List.filled(recording.windows[index].samples, false)
   for done, member in members {
@@ -106,15 +121,25 @@ fn mark_all(edit marks: [Bool], positions: [Size]) {
   }
 }
 
-// `at_work` has to be in order.
-fn Waits.add(edit self, wait: Wait, at_work: [Size]) {
-  samples = at_work.partition_point(sample => sample < wait.end)
+fn count_asleep(recording: Recording, members: [Size], at_work: [Size], cause: Cause) -> Size {
+  proved require at_work.is_sorted()
+  claim result == time_asleep(recording, members, at_work, cause)
+
+  members.sum(member => {
+    recording.threads[member].waits.sum(wait => if wait.cause == cause {
+      count_during(wait, at_work)
+    } else {
+      0
+    })
+  })
+}
+
+fn count_during(wait: Wait, at_work: [Size]) -> Int {
+  proved require at_work.is_sorted()
+  claim result == samples_during(wait, at_work)
+
+  at_work.partition_point(sample => sample < wait.end)
     - at_work.partition_point(sample => sample < wait.start)
-  match wait.cause {
-    :turn => @turn += samples
-    :job => @job += samples
-    :unseen => @unseen += samples
-  }
 }
 
 fn Usage.add(edit self, window: Window, ran: Duration, busy_samples: Size) {

@@ -1,6 +1,7 @@
 // Says what `usage.measure` has to find, slowly and plainly. It mustn't call the code that it
 // judges. `members` are positions among the recording's threads, and `index` among its windows.
-import ./recording { Activity, Recording, Window }
+import ./procfs { Cause }
+import ./recording { Activity, Recording, Wait, Window }
 import ./usage { Usage }
 
 spec fn activity_of(recording: Recording, member: Size, index: Size) -> Activity? {
@@ -63,4 +64,33 @@ pub spec fn adds_up(usage: Usage, together: [Shared]) -> Bool {
     and usage.ran == together.sum(shared => shared.ran)
     and usage.samples == together.sum(shared => shared.window.samples)
     and usage.busy_samples == together.sum(shared => shared.busy.size)
+}
+
+// The samples in which the group was at work, numbered from the watch's start.
+pub spec fn samples_at_work(together: [Shared]) -> [Int] {
+  last = together.last() else return []
+  earlier = samples_at_work(together[..together.size - 1])
+  if last.ran * 10 < last.window.length { return earlier }
+  earlier + last.busy.map(sample => last.start + sample)
+}
+
+pub spec fn waits_for(recording: Recording, member: Size, cause: Cause) -> [Wait] {
+  thread = recording.threads.get(member) else return []
+  thread.waits.filter(wait => wait.cause == cause)
+}
+
+pub spec fn samples_during(wait: Wait, at_work: [Int]) -> Int {
+  at_work.count(sample => wait.start <= sample < wait.end)
+}
+
+// How many members were asleep for the cause, added up over the samples at work.
+pub spec fn time_asleep(
+  recording: Recording,
+  members: [Size],
+  at_work: [Int],
+  cause: Cause,
+) -> Int {
+  members.sum(
+    member => waits_for(recording, member, cause).sum(wait => samples_during(wait, at_work))
+  )
 }
