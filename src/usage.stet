@@ -30,6 +30,9 @@ pub fn measure(recording: Recording, members: [Size]) -> Usage {
   spec together = time_together(recording, members, recording.windows.size)
   claim adds_up(result, together)
 
+  // So the speed, which divides by the busy samples, is known for any threads with time together.
+  claim if result.length > 0s { result.busy_samples >= 1 }
+
   // All of the members' sleep while they're at work is counted, each kind by itself.
   claim result.waits.job == time_asleep(recording, members, samples_at_work(together), :job)
   claim result.waits.turn == time_asleep(recording, members, samples_at_work(together), :turn)
@@ -46,6 +49,7 @@ pub fn measure(recording: Recording, members: [Size]) -> Usage {
   for index, window in recording.windows {
     invariant adds_up(usage, time_together(recording, members, index))
     invariant window_start == recording.windows[..index].sum(each => each.samples)
+    invariant if usage.length > 0s { usage.busy_samples >= 1 }
     invariant at_work == samples_at_work(time_together(recording, members, index))
     invariant at_work.is_sorted() and every sample in at_work { sample < window_start }
 
@@ -88,6 +92,7 @@ fn total_ran(recording: Recording, members: [Size], index: Size) -> Duration {
 fn find_busy_samples(recording: Recording, members: [Size], index: Size) -> List<Size> {
   claim result == samples_busy(recording, members, index, recording.windows[index].samples)
   claim result.is_sorted() and every sample in result { sample < recording.windows[index].samples }
+  claim if members_working(recording, members, index) > 0 { result.size > 0 }
 
   var is_busy = List.filled(recording.windows[index].samples, false)
   for done, member in members {
@@ -95,6 +100,8 @@ fn find_busy_samples(recording: Recording, members: [Size], index: Size) -> List
     invariant every sample, mark in is_busy {
       mark == is_any_busy(recording, members[..done], index, sample)
     }
+
+    invariant if members_working(recording, members[..done], index) > 0 { is_busy.has(true) }
 
     activity = recording.threads[member].activity.get(index) else continue
     mark_all(edit is_busy, activity.busy)
@@ -104,6 +111,7 @@ fn find_busy_samples(recording: Recording, members: [Size], index: Size) -> List
   var busy = List<Size>()
   for sample, mark in is_busy {
     invariant busy == samples_busy(recording, members, index, sample)
+    invariant if is_busy[..sample].has(true) { busy.size > 0 }
 
     if mark { busy.push(sample) }
   }
@@ -113,9 +121,11 @@ fn find_busy_samples(recording: Recording, members: [Size], index: Size) -> List
 
 fn mark_all(edit marks: [Bool], positions: [Size]) {
   claim every at, mark in marks { mark == ((old marks)[at] or positions.has(at)) }
+  claim if positions.size > 0 or (old marks).has(true) { marks.has(true) }
 
   for done, position in positions {
     invariant every at, mark in marks { mark == ((old marks)[at] or positions[..done].has(at)) }
+    invariant if done > 0 or (old marks).has(true) { marks.has(true) }
 
     marks[position] = true
   }
@@ -179,6 +189,8 @@ pub fn Usage.processors(self) -> F64 { processors(@ran, @length) }
 pub fn Usage.processor_speedup(self) -> F64 {
   require @length > 0s, @busy_samples >= 1
   claim result >= 1.0
+  claim result
+    == max(@ran.float_seconds() / @length.float_seconds() * F64(@samples) / F64(@busy_samples), 1.0)
 
   max(@processors() * F64(@samples) / F64(@busy_samples), 1.0)
 }
@@ -191,6 +203,9 @@ pub fn Usage.parallel_share(self) -> F64 { 1.0 - 1.0 / @processor_speedup() }
 pub fn Usage.speed(self, threads: Size) -> F64 {
   require threads >= 1, @length > 0s, @busy_samples >= 1
   claim 1.0 <= result <= F64(threads)
+
+  // Sleep that's part of the job adds in full.
+  claim result == min(@processor_speedup() + F64(@waits.job) / F64(@busy_samples), F64(threads))
 
   // Waits for a lock add nothing, however many there are.
   claim if @waits.job == 0 { result <= @processor_speedup() }

@@ -94,3 +94,61 @@ pub spec fn time_asleep(
     member => waits_for(recording, member, cause).sum(wait => samples_during(wait, at_work))
   )
 }
+
+// The two recordings agree on what the members did, and on their sleep that's part of the job. They
+// may differ in any way in their waits for a lock, and in sleep that wasn't seen.
+spec fn differ_only_in_lock_waits(a: Recording, b: Recording, members: [Size]) -> Bool {
+  a.windows == b.windows and every member in members {
+    a.threads.get(member) is some(first)
+      and b.threads.get(member) is some(second)
+      and identical(first.activity, second.activity)
+      and waits_for(a, member, :job) == waits_for(b, member, :job)
+  }
+}
+
+// Waiting for the lock never makes a thread seem worth keeping, whatever other sleep there is.
+pub proof fn lock_waits_add_nothing(a: Recording, b: Recording, members: [Size]) {
+  require differ_only_in_lock_waits(a, b, members)
+
+  claim if usage.measure(a, members) returns first {
+    if usage.measure(b, members) returns second {
+      if members.size >= 1 and first.length > 0s {
+        first.speed(members.size) == second.speed(members.size)
+          and first.threads_worth_keeping(members.size)
+            == second.threads_worth_keeping(members.size)
+      }
+    }
+  }
+
+  spec at_work = samples_at_work(time_together(a, members, a.windows.size))
+  sum_same(
+    members,
+    member => waits_for(a, member, :job).sum(wait => samples_during(wait, at_work)),
+    member => waits_for(b, member, :job).sum(wait => samples_during(wait, at_work)),
+  )
+  prove time_asleep(a, members, at_work, :job) == time_asleep(b, members, at_work, :job)
+  same_time_together(a, b, members, a.windows.size)
+}
+
+proof fn same_time_together(a: Recording, b: Recording, members: [Size], end: Int) {
+  require differ_only_in_lock_waits(a, b, members)
+  decreases end
+  claim time_together(a, members, end) == time_together(b, members, end)
+
+  if 0 < end <= min(a.windows.size, 1 << 56) {
+    same_time_together(a, b, members, end - 1)
+    same_window(a, b, members, end - 1)
+  }
+}
+
+proof fn same_window(a: Recording, b: Recording, members: [Size], index: Size) {
+  require every member in members {
+    activity_of(a, member, index) == activity_of(b, member, index)
+  }
+
+  claim members_working(a, members, index) == members_working(b, members, index)
+  claim time_run(a, members, index) == time_run(b, members, index)
+  claim every end: Size {
+    samples_busy(a, members, index, end) == samples_busy(b, members, index, end)
+  }
+}
