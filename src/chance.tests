@@ -43,3 +43,12 @@ test "with no overlap at all, the bound is the exact chance" {
 }
 
 test "no windows are no evidence" { expect of_so_little([]) == 1.0 }
+
+test "with some overlap, the bound is as tight as Chernoff's can be" {
+  // Half of the rotations give 0 and half give 4, so 100 windows are 100 tosses of a coin. The best
+  // bound on at most 25 heads is (2^2 / 3^1.5)^50, or 2.1 in a million.
+  (even, odd) = (busy_samples(0b0101_0101), busy_samples(0b1010_1010))
+  overlaps = List.filled(25, Overlap { samples, first: even, second: even, together: 4 })
+    + List.filled(75, Overlap { samples, first: even, second: odd, together: 0 })
+  expect 2.0e-6 <= of_so_little(overlaps) <= 2.6e-6
+}

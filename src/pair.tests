@@ -1,5 +1,6 @@
 import random
 import ./made_up
+import ./recording { Activity, Window }
 
 fn compare_two(windows: Size, is_busy: fn(Int, Int) -> Bool) -> Pair {
   recording = made_up.record(2, windows, is_busy)
@@ -70,4 +71,91 @@ test "unrelated threads pass for rivals no more often than the limit on chance" 
   }
 
   expect mistakes <= 2
+}
+
+// The rest of this file compares a pair with a slow model, written from README.md and NOTES.md. A
+// window is a picture, with a character for each sample: a or b for that thread alone, X for both,
+// and a dot for neither.
+fn compare_pictures(pictures: [Text]) -> Pair {
+  var recording = made_up.record(2, 0, (_, _) => false)
+  for index, picture in pictures {
+    recording.windows.push(Window { length: made_up.gap * picture.size, samples: picture.size })
+    for thread, own in "ab".bytes {
+      var busy = List<Size>()
+      for sample, mark in picture.bytes {
+        if mark == own or mark == 'X' { busy.push(sample) }
+      }
+
+      recording.threads[thread].activity[index] = Activity { ran: 1ms, waited: 0s, busy }
+    }
+  }
+
+  compare(recording, recording.threads[0], recording.threads[1], 0.01)
+}
+
+// Tries every way to cut `rest` into the turns. Each needs an eighth of its thread's time alone.
+fn has_turns(picture: Str, rest: Str, turns: Str) -> Bool {
+  if turns.is_empty() { return true }
+  for end in 1..=rest.size {
+    held = rest[..end].count(turns[..1])
+    if held > 0 and 8 * held >= picture.count(turns[..1]) {
+      if has_turns(picture, rest[end..], turns[1..]) { return true }
+    }
+  }
+
+  false
+}
+
+fn expect_as_modeled(pictures: [Text]) {
+  var compared = 0, phase_changes = 0, together = 0, expected = 0.0
+  for picture in pictures {
+    both = picture.count("X")
+    (first, second) = (picture.count("a") + both, picture.count("b") + both)
+    if first == 0 or second == 0 { continue }
+
+    by_chance = F64(first * second) / F64(picture.size)
+    swaps = has_turns(picture, picture, "abab") or has_turns(picture, picture, "baba")
+    if swaps or F64(both) >= by_chance {
+      compared += 1
+      together += both
+      expected += by_chance
+    } else {
+      phase_changes += 1
+    }
+  }
+
+  pair = compare_pictures(pictures)
+  expect (pair.verdict is :separate_phases) == (compared <= phase_changes)
+  if compared > phase_changes {
+    expect (pair.together, pair.expected) == (together, expected)
+  }
+}
+
+type Mark = first | second | both | neither
+type RunLength = Int where 1 <= it <= 9
+type Runs = List<(Mark, RunLength)> where 1 <= it.size <= 7
+type Windows = List<Runs> where it.size <= 5
+
+test "a pair's figures, and whether it's in phases, agree with a slow model" (windows: Windows) {
+  expect_as_modeled(windows.map(runs => {
+    runs.map(((mark, length)) => ["a", "b", "X", "."][Int(mark)].repeat(length)).join("")
+  }))
+}
+
+test "a pair is in phases unless most of the windows that both worked in can be compared" {
+  turns = "aaaaaaaaaabbbbbbbbbb".repeat(5)
+  change = "a".repeat(50) + "b".repeat(50)
+  expect compare_pictures([turns, change, turns, change]).verdict == :separate_phases
+  expect compare_pictures([turns, change, turns, change, turns]).verdict == :rivals
+  expect compare_pictures([turns, "aaaa", turns, "bbbb", "...."]).verdict == :rivals
+}
+
+test "a turn needs an eighth of its thread's time alone" {
+  expect compare_pictures(["abaaaaaaab"]).verdict != :separate_phases
+  expect compare_pictures(["abaaaaaaaab"]).verdict == :separate_phases
+}
+
+test "a change of phase isn't compared until it overlaps as much as chance predicts" {
+  expect compare_pictures(["aaXXbb.."]).verdict != :separate_phases
+  expect compare_pictures(["aaXXbb."]).verdict == :separate_phases
 }
