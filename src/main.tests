@@ -1,4 +1,5 @@
 // These tests run the real main on a simulated machine, whose /proc is made of plain files.
+import sim
 import tasks
 import server/scenarios { CommandResult, run_command, start_command, write_file }
 
@@ -53,6 +54,32 @@ test "names a sleeper's futex, if the kernel shows its address" with scenarios {
     expect run_command("70 --for 1s").stdout.contains("  some futex  ")
     write_file("/proc/70/task/70/syscall", "202 0x4040 0x80 0x2")
     expect run_command("70 --for 1s").stdout.contains("  futex 0x4040  ")
+
+    // This thread's system call can't be read, though the first one's can.
+    add_thread(71, "worker", "S")
+    write_file("/proc/70/task/71/wchan", "futex_wait_queue")
+    expect run_command("70 --for 1s").stdout.contains("  some futex  ")
+  })
+}
+
+fn samples_taken(options: Str) -> Int {
+  summary = run_command("70 {options}").stdout.lines()[0]
+  summary.trim_suffix(" samples.").words().last()?.replace(",", "").to_int() else panic("{summary}")
+}
+
+// The simulated clock rounds each wait up to a whole millisecond.
+test "samples every 2 ms for 10 s, unless it's told otherwise" with scenarios {
+  with_process(() => {
+    sim.set_max_delay(0s)
+    expect 3700 <= samples_taken("") <= 4200
+    expect 420 <= samples_taken("--every 20ms") <= 560
+  })
+}
+
+test "lists the pairs only if it's asked to" with scenarios {
+  with_process(() => {
+    expect not run_command("70 --for 1s").stdout.contains("VERDICT")
+    expect run_command("70 --for 1s --pairs").stdout.contains("VERDICT")
   })
 }
 

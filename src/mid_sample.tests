@@ -3,14 +3,15 @@
 import sockets { FakeSignals }
 import system { At, FakeDisk, FileAccess, OpenFile, OpenMode }
 import ./made_up_proc { record_for, show, start_process, start_thread }
+import ./recording { Wait }
 
 with Fs, Disk, FileInfo, FileControl = FakeDisk.new(), Signals = FakeSignals.new()
 
 // This stands between the sampler and the files that it keeps open.
 type Kernel {
-  // If it's set, thread 71 is busy for just the first read of each sample.
-  wakes_briefly: Bool = false,
-  last_wake: MonotonicTime? = none,
+  busy_reads: Int = 0,  // Thread 71 is busy for this many reads at the start of each sample.
+  busy_reads_left: Int = 0,
+  last_read: MonotonicTime? = none,
 
   reads_until_exit: Int = Int.max_value(),
 }
@@ -20,8 +21,12 @@ Kernel is Disk {
     if @reads_until_exit == 0 { return :failed(:other) }  // This is "no such process".
 
     result = Disk.read_at(file, at, edit into)
-    if @wakes_briefly and into.starts_with("71 (worker) S") and @last_wake != Clock.monotonic() {
-      @last_wake = Clock.monotonic()
+    if replace(edit @last_read, Clock.monotonic()) != Clock.monotonic() {
+      @busy_reads_left = @busy_reads
+    }
+
+    if @busy_reads_left > 0 and into.starts_with("71 (worker) S") {
+      @busy_reads_left -= 1
       into["71 (worker) ".size] = 'R'
     }
 
@@ -78,11 +83,19 @@ test "a waiter that wakes for a moment isn't busy together with the lock's holde
   start_process()
   start_thread(71)
   show(70, "R", 0s)
-  (recording, _) = with Disk = Kernel { wakes_briefly: true } { record_for(1s, mean_gap: 20ms) }
+  (recording, _) = with Disk = Kernel { busy_reads: 1 } { record_for(1s, mean_gap: 20ms) }
   [holder, waiter] = recording.threads else panic("there are two threads")
   expect holder.busy_samples() == recording.samples()
   expect waiter.busy_samples() == 0
   expect waiter.sightings() == recording.samples()
+}
+
+test "a sleep that begins during a sample is recorded in it" {
+  start_process()
+  start_thread(71)
+  (recording, _) = with Disk = Kernel { busy_reads: 2 } { record_for(1s, mean_gap: 20ms) }
+  expect recording.threads[1].busy_samples() == recording.samples()
+  expect recording.threads[1].waits == [Wait { start: 0, end: recording.samples(), cause: :job }]
 }
 
 // These reads cover finding the two threads, and several samples.

@@ -214,3 +214,54 @@ test "a thread isn't asleep while it's busy or stopped, though its counters stan
   expect 160 <= after.start - before.end <= 240
   expect recording.threads[0].sightings() == if state == "R" { after.start - before.end } else { 0 }
 }
+
+test "a wait for a processor is recorded, though the thread was never seen busy and never ran" {
+  start_process()
+  recording = record_during(1s, () => {
+    wait(200ms)
+    show(70, "S", 0s, waited: 30ms)
+  })
+
+  expect recording.threads[0].waited() == 30ms
+}
+
+test "an idle thread costs few reads, whether or not the kernel shows where it sleeps" {
+  start_process()
+  (wchan, most_reads) = each(("pipe_read", 0), ("0", 4))
+  show(70, "S", 0s, wchan)
+  (reads, _) = tasks.all(
+    () => {
+      wait(1s)
+      before = Fs.read.calls.size
+      wait(9s)
+      Fs.read.calls.size - before
+    },
+    () => record_for(10s),
+  )
+  expect reads <= most_reads
+}
+
+test "the looks at sleepers are shared among those that work" {
+  start_process()
+  for id in 71..=72 { start_thread(id) }
+  recording = record_during(4s, () => {
+    for step in 1..=40 {
+      for id in 71..=72 { show(id, "S", 1ms * step, "futex_do_wait") }
+      wait(100ms)
+    }
+  })
+
+  looks = recording.threads.map(thread => thread.sleeps.values().sum())
+  expect looks[0] < recording.samples() / 8
+  expect looks[1..].all(each => each > recording.samples() * 2 / 5)
+}
+
+test "a thread's name is read again, since most are named after they start" {
+  start_process()
+  recording = record_during(1s, () => {
+    wait(100ms)
+    Fs.write_file("/proc/70/task/70/stat", "70 (encoder) S 1 70")
+  })
+
+  expect recording.threads[0].name == "encoder"
+}
