@@ -56,6 +56,18 @@ test "a rival's rival isn't in the group" {
   expect groups_in(recording) == [[0, 1]]
 }
 
+test "the larger group is taken first, though a thread in another has the most rivals" {
+  // Threads 0 to 2 share a lock. Thread 7 takes turns with 3 to 6, which work together.
+  var rng = random.new(1)
+  three = made_up.holders(edit rng, 3, 1, 20)
+  two = made_up.holders(edit rng, 2, 1, 20)
+  recording = made_up.record(8, 20, (thread, sample) => {
+    if thread < 3 { three[sample] == thread } else { two[sample] == thread / 7 }
+  })
+
+  expect groups_in(recording) == [[0, 1, 2], [3, 7]]
+}
+
 test "rivals that use much less than one processor aren't a group" {
   var recording = behind_one_lock(8)
   recording.threads.truncate(4)

@@ -1,5 +1,6 @@
 import random
 import ./made_up
+import ./recording { Wait }
 
 // Threads 100 to 102 share a lock. 103 is always busy, 104 is pinned, and 105 sleeps.
 fn mixed_program() -> Recording {
@@ -64,6 +65,64 @@ test "says why two threads that are never busy together aren't a group" {
   holders = made_up.holders(edit rng, 4, 1, 4)
   light = report_on(4, (thread, sample) => holders[sample] == thread)
   expect light.count("has 1 rival, but fits no group") == 2
+}
+
+// Threads 0 to 2 are all rivals, and each pair has different evidence.
+fn uneven_pairs() -> Pairs {
+  Map.of_pairs([
+    ((0, 1), Pair { verdict: :rivals, together: 30, expected: 100.0, chance: 2e-7 }),
+    ((0, 2), Pair { verdict: :rivals, together: 4, expected: 40.0, chance: 5e-4 }),
+    ((1, 2), Pair { verdict: :rivals, together: 12, expected: 60.0, chance: 3e-6 }),
+    ((2, 3), Pair { verdict: :often_together, together: 1200, expected: 1250.0, chance: none }),
+  ])
+}
+
+test "a group is given its weakest evidence, and the share of its time near one processor" {
+  used = Usage { length: 2s, length_near_one: 1.6s, ran: 1.8s, samples: 100, busy_samples: 90 }
+  group = Group { members: [0, 1, 2], usage: used }
+  expect describe_group(mixed_program(), uneven_pairs(), group, 2).lines()[..4] == [
+    "Group 2: 3 threads appear to take turns (100 101 102).",
+    "  Overlap:   two were busy together 46 times, where chance predicts 200.",
+    "  Each pair: at most 30% of the predicted overlap, with a chance of at most 1 in 1,000.",
+    "  Use:       0.90 processors, and near one for 80% of their 2.0 s together.",
+  ]
+}
+
+test "each pair is listed with its own figures" {
+  expect pair_table(mixed_program(), uneven_pairs()) == """
+    THREAD  THREAD  TOGETHER  EXPECTED          CHANCE  VERDICT
+       100     101        30     100.0  1 in 1,000,000  rivals
+       100     102         4      40.0      1 in 1,000  rivals
+       101     102        12      60.0    1 in 100,000  rivals
+       102     103     1,200   1,250.0               -  often together
+
+    """
+}
+
+test "each of two groups gets its own threads and figures" {
+  // Threads 0 and 1 share one lock, and 2 to 4 another. Thread 0 also sleeps as part of its job.
+  var rng = random.new(1)
+  two = made_up.holders(edit rng, 2, 1, 4)
+  three = made_up.holders(edit rng, 3, 1, 4)
+  var recording =
+    made_up.record(5, 4, (thread, sample) => two[sample] == thread or three[sample] + 2 == thread)
+  recording.threads[0].waits = [Wait { start: 0, end: 500, cause: :job }]
+
+  lines = write(100, recording, :finished, false).lines()
+  expect lines[3..8].map(line => line.last_bytes(7))
+    == ["group 2", "group 2", "group 1", "group 1", "group 1"]
+  expect lines.filter(line => line.starts_with("Group") or line.contains("Keep:")) == [
+    "Group 1: 3 threads appear to take turns (102 103 104).",
+    "  Keep:      1 of 3 threads.",
+    "Group 2: 2 threads appear to take turns (100 101).",
+    "  Keep:      2 of 2 threads.",
+  ]
+}
+
+test "a thread's busy and queued time include the samples in which it was busy for a moment" {
+  var recording = made_up.record(1, 1, (_, sample) => sample < 100)
+  recording.threads[0].activity[0].fleeting = List.filled_by(25, index => 100 + index)
+  expect thread_row(recording, analysis.analyze(recording), 0)[2..5] == ["50%", "40%", "10%"]
 }
 
 test "odds never overstate the evidence" {

@@ -39,3 +39,10 @@ test "a thread that only wakes now and then isn't called starved" {
   for window in 0..20 { recording.threads[0].activity[window].ran = 1us }
   expect of(recording, recording.threads[0]) == :seldom_busy
 }
+
+test "a thread that mostly waits is starved once that's a hundredth of the watch" {
+  var recording = made_up.record(1, 20, (_, sample) => sample < 10)
+  (waited, expected) = each((99ms, Standing.seldom_busy), (100ms, Standing.starved))
+  recording.threads[0].activity[0].waited = waited
+  expect of(recording, recording.threads[0]) == expected
+}
