@@ -103,6 +103,10 @@ const lock_waits: List<Text> = [
 
 // Sleep on a futex or a file lock is waiting for a turn, and any other is part of the job.
 pub fn cause_of(place: Place?) -> Cause {
+  claim if place is some(:futex(_) | :hidden_futex) { result is :turn }
+  claim if place is some(:timer) { result is :job }
+  claim (result is :unseen) == (place is none)
+
   match place {
     none => :unseen
     some(:futex(_) | :hidden_futex) => :turn
