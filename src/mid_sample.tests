@@ -107,3 +107,10 @@ test "a process may end at any read, which isn't a failure" {
   expect ending == :process_ended
   expect recording.length() < 500ms
 }
+
+test "a process has ended if the kernel answers \"no such process\" for its path too" {
+  start_process()
+  Fs.stat_path.answer_next(:failed(:other))
+  (_, ending) = with Disk = Kernel { reads_until_exit: 10 } { record_for(10s) }
+  expect ending == :process_ended
+}

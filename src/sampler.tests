@@ -265,3 +265,13 @@ test "a thread's name is read again, since most are named after they start" {
 
   expect recording.threads[0].name == "encoder"
 }
+
+// The counters keep running between windows, so time that belonged to none would inflate the use.
+test "the windows cover the whole watch, however slow the reads are" {
+  start_process()
+  show(70, "R", 0s)
+  sim.set_max_delay(2ms)
+  (recording, _) = record_for(5s)
+  expect recording.samples() < 1000  // This shows that the reads took time.
+  expect 5s <= recording.length() < 5.1s
+}
