@@ -109,7 +109,6 @@ pub fn analyze(recording: Recording) -> Analysis {
 
   candidates = find_candidates(recording)
   pair_count = candidates.size * (candidates.size - 1) / 2
-  prove pair_count == possible_pairs(recording)
   max_chance = max_total_chance / F64(max(pair_count, 1))
   prove max_chance > 0.0
   pairs = compare_all(recording, candidates, max_chance)

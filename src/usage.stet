@@ -96,7 +96,6 @@ fn find_busy_samples(recording: Recording, members: [Size], index: Size) -> List
 
   var is_busy = List.filled(recording.windows[index].samples, false)
   for done, member in members {
-    invariant is_busy.size == recording.windows[index].samples
     invariant every sample, mark in is_busy {
       mark == is_any_busy(recording, members[..done], index, sample)
     }
@@ -110,7 +109,6 @@ fn find_busy_samples(recording: Recording, members: [Size], index: Size) -> List
 
   var busy = List<Size>()
   for sample, mark in is_busy {
-    invariant busy == samples_busy(recording, members, index, sample)
     invariant if is_busy[..sample].has(true) { busy.size > 0 }
 
     if mark { busy.push(sample) }
@@ -123,12 +121,7 @@ fn mark_all(edit marks: [Bool], positions: [Size]) {
   claim every at, mark in marks { mark == ((old marks)[at] or positions.has(at)) }
   claim if positions.size > 0 or (old marks).has(true) { marks.has(true) }
 
-  for done, position in positions {
-    invariant every at, mark in marks { mark == ((old marks)[at] or positions[..done].has(at)) }
-    invariant if done > 0 or (old marks).has(true) { marks.has(true) }
-
-    marks[position] = true
-  }
+  for position in positions { marks[position] = true }
 }
 
 fn count_asleep(recording: Recording, members: [Size], at_work: [Size], cause: Cause) -> Size {

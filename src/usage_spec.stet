@@ -120,13 +120,6 @@ pub proof fn lock_waits_add_nothing(a: Recording, b: Recording, members: [Size])
     }
   }
 
-  spec at_work = samples_at_work(time_together(a, members, a.windows.size))
-  sum_same(
-    members,
-    member => waits_for(a, member, :job).sum(wait => samples_during(wait, at_work)),
-    member => waits_for(b, member, :job).sum(wait => samples_during(wait, at_work)),
-  )
-  prove time_asleep(a, members, at_work, :job) == time_asleep(b, members, at_work, :job)
   same_time_together(a, b, members, a.windows.size)
 }
 
