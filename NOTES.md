@@ -25,14 +25,17 @@ SPEC.md gives no numbers. These are the readings that were chosen, and the owner
 ## Other rules
 - A PID may be that of any thread, and the whole process is watched.
 - The watch also ends, with a report, at SIGTERM or when the process ends.
+- The watch ends with the first sample after `--for` has passed, so a long `--every` makes it run over.
 - `--window` has to be at least 10 times `--every`.
 - A thread counts as busy for the pair test only if two reads in a row find it running or ready to run.
 - A thread is confined if it was allowed one online processor when it was found, or at the end of any window in which it worked. A CPU quota isn't confinement, but time lost to one counts as waiting.
 - A thread is "seldom busy" if it was busy in fewer than 10 samples, or if it mostly waited but for under 1% of the watch.
+- A window can be compared if the two threads took four turns in it, each with an eighth of the samples that its thread had to itself, or if they overlapped as much as chance predicts. Otherwise, if both were busy in it, it has a change of phase.
 - A pair is in separate phases unless it has more windows that can be compared than windows with a change of phase.
 - A group's time together is the windows in which at least two members were busy.
 - A thread is in at most one group, and larger groups are taken first.
 - Where threads sleep is only evidence, and never decides who's in a group. A lock is "likely" if every member slept on one futex, which had at least a quarter of the looks.
+- A sleep is hidden until the kernel shows where it is. It's asked again after 2, 4, 8 and so on of the sleep's samples.
 - A mutex that inherits priority is a futex, and both `flock` and `fcntl` locks are file locks.
 - The report names the gain from overlapping waits whenever it rounds to 0.01 or more.
 - Time that a thread spends in the kernel, handing a lock over, counts as work.
