@@ -127,6 +127,19 @@ test "a thread is confined if it's pinned for its one window of work, after a lo
   expect recording.threads[0].fewest_processors == 1
 }
 
+test "a thread is confined if it's pinned after it's found, and ends in the same window" {
+  start_process()
+  show(70, "R", 0s)
+  recording = record_during(1s, () => {
+    wait(20ms)
+    allow(70, "2")
+    wait(400ms)
+    show(70, "Z", 0s)
+  })
+
+  expect standing.of(recording, recording.threads[0]) == :confined
+}
+
 test "the gaps between samples are exponential, with the mean that was asked for"
     with Random = FakeRandom { seed: 1 } {
   mean = each(200us, 2ms, 1s)
