@@ -140,6 +140,38 @@ test "a thread is confined if it's pinned after it's found, and ends in the same
   expect standing.of(recording, recording.threads[0]) == :confined
 }
 
+type Millis = Int where 0 <= it <= 700
+type Afterward = stays_pinned | is_freed | sleeps_freed | ends
+
+// A thread works for at least 100 ms on one processor or two, which is about 40 samples.
+data Stint {
+  start_ms: Millis,
+  extra_ms: Millis,
+  was_busy: Bool,
+  is_confined: Bool,
+  afterward: Afterward,
+  seed: u64,
+}
+
+test "a thread is confined just if it worked on one processor, whenever that was" (stint: Stint)
+    with Random = FakeRandom { seed: stint.seed } {
+  start_process()
+  start_thread(71)
+  if stint.was_busy { show(71, "R", 0s) }
+  recording = record_during(1600ms, () => {
+    wait(1ms * (1 + stint.start_ms))
+    allow(71, if stint.is_confined { "2" } else { "2-3" })
+    show(71, "R", 0s)
+    wait(1ms * (100 + stint.extra_ms))
+    if stint.afterward is :is_freed | :sleeps_freed { allow(71, "0-3") }
+    if stint.afterward is :sleeps_freed { show(71, "S", 0s) }
+    if stint.afterward is :ends { show(71, "Z", 0s) }
+  })
+
+  expect recording.threads.map(thread => thread.fewest_processors)
+    == [4, if stint.is_confined { 1 } else { 2 }]
+}
+
 test "the gaps between samples are exponential, with the mean that was asked for"
     with Random = FakeRandom { seed: 1 } {
   mean = each(200us, 2ms, 1s)
