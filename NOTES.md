@@ -28,7 +28,7 @@ SPEC.md gives no numbers. These are the readings that were chosen, and the owner
 - The watch ends with the first sample after `--for` has passed, so a long `--every` makes it run over.
 - `--window` has to be at least 10 times `--every`.
 - A thread counts as busy for the pair test only if two reads in a row find it running or ready to run.
-- A thread is confined if it was allowed one online processor when it was found, or at the end of any window in which it worked. A CPU quota isn't confinement, but time lost to one counts as waiting.
+- A thread is confined if it was ever seen to be allowed just one online processor. That's checked when it's found, at the end of each window in which it worked, and once in every 10 of its busy samples, so a briefer pinning may be missed. A CPU quota isn't confinement, but time lost to one counts as waiting.
 - A thread is "seldom busy" if it was busy in fewer than 10 samples, or if it mostly waited but for under 1% of the watch.
 - A window can be compared if the two threads took four turns in it, each with an eighth of the samples that its thread had to itself, or if they overlapped as much as chance predicts. Otherwise, if both were busy in it, it has a change of phase.
 - A pair is in separate phases unless it has more windows that can be compared than windows with a change of phase.

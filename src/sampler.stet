@@ -4,6 +4,7 @@ import tasks
 import ./process { Probe, Process }
 import ./procfs { Cause, Counters, State }
 import ./recording { Activity, Recording, Thread, Window }
+import ./standing { min_expected_overlaps }
 
 pub data Schedule { length: Duration, window: Duration, mean_gap: Duration }
 
@@ -82,6 +83,7 @@ fn Sampler.record_window(
     samples += 1
     @look_at_one_sleeper()
     for position in 0..@watched.size { @record_wait(position, @total_samples) }
+    @check_busy_affinities()
     @total_samples += 1
 
     if is_interrupted or now >= end or @watched.all(thread => thread.state is :ended) {
@@ -174,6 +176,24 @@ fn Sampler.record_wait(edit self, position: Size, sample: Size) {
   @recording.threads[thread.index].add_wait(sample, sleep.cause)
 }
 
+// A thread may be pinned and then freed, or end, all within one window. Reading its affinity is too
+// slow for every sample, so it's done just often enough to catch any stint that a pair could be
+// judged on.
+fn Sampler.check_busy_affinities(edit self) {
+  for position in 0..@watched.size {
+    thread = @watched[position]
+    is_due = thread.state is :busy and thread.busy.size % min_expected_overlaps == 0
+    if is_due { @check_affinity(position) }
+  }
+}
+
+fn Sampler.check_affinity(edit self, position: Size) {
+  thread = @watched[position]
+  count = @process.usable_processors(thread.probe.id) else return
+  edit recorded = @recording.threads[thread.index]
+  recorded.fewest_processors = min(recorded.fewest_processors, count)
+}
+
 fn Sampler.close_window(edit self, window: Window) {
   for position in 0..@watched.size {
     activity = @watched[position].take_activity()
@@ -220,9 +240,6 @@ fn Sampler.refresh(edit self, position: Size) {
   thread = @watched[position]
   if thread.state is :ended { return }
 
-  edit recorded = @recording.threads[thread.index]
-  if @process.name(thread.probe.id) is some(name) { recorded.name = name }
-  if @process.usable_processors(thread.probe.id) is some(count) {
-    recorded.fewest_processors = min(recorded.fewest_processors, count)
-  }
+  if @process.name(thread.probe.id) is some(name) { @recording.threads[thread.index].name = name }
+  @check_affinity(position)
 }
