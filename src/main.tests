@@ -62,6 +62,15 @@ test "names a sleeper's futex, if the kernel shows its address" with scenarios {
   })
 }
 
+test "a thread that goes from a futex to a timer between two reads isn't on futex 0x0"
+    with scenarios {
+  with_process(() => {
+    write_file("/proc/70/task/70/wchan", "futex_do_wait")
+    write_file("/proc/70/task/70/syscall", "230 0x0 0x0 0x7f9bb4e52e80 0x0")  // clock_nanosleep
+    expect run_command("70 --for 1s").stdout.contains("  some futex  ")
+  })
+}
+
 fn samples_taken(options: Str) -> Int {
   summary = run_command("70 {options}").stdout.lines()[0]
   summary.trim_suffix(" samples.").words().last()?.replace(",", "").to_int() else panic("{summary}")
