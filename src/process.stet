@@ -106,7 +106,7 @@ pub fn Process.sleeping_place(self, id: Int) -> Place? {
   if place is not :hidden_futex or not @shows_addresses { return place }
 
   syscall = io.read(@path(id, "syscall")) catch _ { return place }
-  :futex(try procfs.parse_first_argument(syscall))
+  procfs.parse_futex(syscall)
 }
 
 pub fn Process.sleeping_cause(self, id: Int) -> Cause { procfs.cause_of(@wait_channel(id)) }

@@ -119,8 +119,13 @@ pub fn cause_of(place: Place?) -> Cause {
   }
 }
 
-// Parses a `syscall` file, which is "NUMBER 0xARGUMENT ..." for a thread that's in a system call.
-pub fn parse_first_argument(syscall: [u8]) -> Int? {
-  if syscall.starts_with("-1") { return none }
-  (try (try syscall.words().get(1)).strip_prefix("0x")).parse_digits(16)
+// The numbers of the futex call: on x86-64, on arm64, and the two that 32-bit programs use.
+const futex_calls = [202, 98, 240, 422]
+
+// Parses the `syscall` file of a thread that was just seen on a futex. That's "NUMBER 0xARGUMENT
+// ..." unless the thread has woken. Only the futex call has the address as its first argument.
+pub fn parse_futex(syscall: [u8]) -> Place? {
+  number = try (try syscall.words().first()).parse_digits(10)
+  if not futex_calls.has(number) { return :hidden_futex }
+  :futex(try (try (try syscall.words().get(1)).strip_prefix("0x")).parse_digits(16))
 }

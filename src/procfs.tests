@@ -41,7 +41,7 @@ test "no bytes make a parser panic" (bytes: List<u8>) {
   _ = parse_processors(bytes)
   _ = parse_affinity(bytes)
   _ = parse_place(bytes)
-  _ = parse_first_argument(bytes)
+  _ = parse_futex(bytes)
 }
 
 test "reads where a thread sleeps" {
@@ -49,8 +49,8 @@ test "reads where a thread sleeps" {
   expect parse_place("hrtimer_nanosleep") == :timer
   expect parse_place("pipe_read") == :kernel("pipe_read")
   expect parse_place("0") is none
-  expect parse_first_argument("202 0x55d0c0de4040 0x80 0x2 0x0\n") == 0x55d0_c0de_4040
-  expect parse_first_argument(each("running\n", "-1 0x7ffc6284ac68 0x7f9bb4e522ad\n")) is none
+  expect parse_futex("202 0x55d0c0de4040 0x80 0x2 0x0\n") == :futex(0x55d0_c0de_4040)
+  expect parse_futex(each("running\n", "-1 0x7ffc6284ac68 0x7f9bb4e522ad\n")) is none
 }
 
 fn cause_in(wchan: Str) -> Cause { cause_of(parse_place(wchan)) }
