@@ -50,7 +50,7 @@ test "a thread that's pinned for part of the watch is confined" with scenarios {
 
 test "names a sleeper's futex, if the kernel shows its address" with scenarios {
   with_process(() => {
-    write_file("/proc/70/task/70/wchan", "futex_wait_queue")
+    write_file("/proc/70/task/70/wchan", each("futex_wait_queue", "rt_mutex_schedule"))
     expect run_command("70 --for 1s").stdout.contains("  some futex  ")
     write_file("/proc/70/task/70/syscall", "202 0x4040 0x80 0x2")
     expect run_command("70 --for 1s").stdout.contains("  futex 0x4040  ")

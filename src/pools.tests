@@ -37,6 +37,11 @@ test "waiting for a lock makes no thread worth keeping" {
   expect outcome.report.contains("Keep:      1 of 8 threads.")
 }
 
+test "threads that always wait for a lock aren't said to sleep elsewhere" {
+  outcome = watch_eight(Pool { hold: 5ms, rest: 100us, lock_wchan: each(Lock.all).wchan })
+  expect outcome.report.contains("Lock:      possible.")
+}
+
 test "a rest outside a file lock counts" {
   outcome = watch_eight(Pool { hold: 2ms, rest: 6ms, lock_wchan: Lock.whole_file.wchan })
   expect 3.3 <= outcome.speed() <= 4.7
