@@ -19,3 +19,27 @@ test "futexes with hidden addresses aren't taken to be the same one" {
 }
 
 test "no looks give no hint" { expect hint_for([], []) == :unknown }
+
+table Sleep       | wchan: Str                 | is_lock: Bool {
+  mutex           | "futex_do_wait"            | true
+  inheriting      | "rt_mutex_schedule"        | true
+  whole_file      | "locks_lock_inode_wait"    | true
+  range_of_a_file | "fcntl_setlk"              | true
+  nfs_file        | "nlmclnt_wait"             | true
+  timer           | "hrtimer_nanosleep"        | false
+  pipe            | "pipe_read"                | false
+  socket          | "unix_stream_read_generic" | false
+}
+
+type Looks = List<Sleep> where it.size > 0
+
+test "threads sleep elsewhere just if most looks didn't find them at a lock" (looks: Looks) {
+  var recording = made_up.record(2, 0, (_, _) => false)
+  for index, sleep in looks {
+    place = procfs.parse_place(sleep.wchan) else panic("the kernel showed it")
+    recording.threads[index % 2].sleeps.increment(place)
+  }
+
+  is_elsewhere = hint(by_place(recording, [0, 1]), 2) is :elsewhere
+  expect is_elsewhere == (looks.count(sleep => not sleep.is_lock) > looks.size / 2)
+}
