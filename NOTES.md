@@ -34,7 +34,7 @@ SPEC.md gives no numbers. These are the readings that were chosen, and the owner
 - A pair is in separate phases unless it has more windows that can be compared than windows with a change of phase.
 - A group's time together is the windows in which at least two members were busy.
 - A thread is in at most one group, and larger groups are taken first.
-- Where threads sleep is only evidence, and never decides who's in a group. A lock is "likely" if every member slept on one futex, which had at least a quarter of the looks.
+- Where threads sleep is only evidence, and never decides who's in a group. A lock is "likely" if every member slept on one futex, which had at least a quarter of the looks. Otherwise it's "possible" if at least half of the looks found a futex or a file lock.
 - A sleep is hidden until the kernel shows where it is. It's asked again after 2, 4, 8 and so on of the sleep's samples.
 - A mutex that inherits priority is a futex, and both `flock` and `fcntl` locks are file locks.
 - The report names the gain from overlapping waits whenever it rounds to 0.01 or more.

@@ -29,6 +29,10 @@ expect_speed 1.3 1.8 2
 for kind in lock file-lock range-lock inherit pause doze; do
   watch 10s "$kind" 8 5000 100
   expect_speed 1 1.09 1
+  case $kind in
+    file-lock | range-lock) expect 1 'Lock: +possible' ;;
+    inherit) expect 1 'Lock: +likely' ;;
+  esac
 done
 
 watch 10s file-lock 8 2000 6000

@@ -85,14 +85,15 @@ pub fn count_usable(allowed: [ProcessorRange], online: [ProcessorRange]) -> Int 
 // thread has woken, or if the reader may not know.
 pub fn parse_place(wchan: [u8]) -> Place? {
   if wchan.is_empty() or wchan == "0".bytes { return none }
-  if wchan.contains("futex") { return :hidden_futex }
+
+  // A futex that inherits priority is waited for in an rt_mutex.
+  if wchan.contains("futex") or wchan.contains("rt_mutex") { return :hidden_futex }
   if wchan.contains("nanosleep") { :timer } else { :kernel(wchan.utf8_lossy()) }
 }
 
-// Parts of the names of the kernel functions that wait for a lock, other than a plain futex.
+// Parts of the names of the kernel functions that wait for a file lock.
 // They vary with the kernel's version and compiler. A plain "lock" would match "clock" and "block".
-const lock_waits: List<Text> = [
-  "rt_mutex",  // A futex that inherits priority.
+const file_lock_waits: List<Text> = [
   "flock",
   "setlk",
   "posix_lock",
@@ -111,7 +112,7 @@ pub fn cause_of(place: Place?) -> Cause {
     none => :unseen
     some(:futex(_) | :hidden_futex) => :turn
     some(:timer) => :job
-    some(:kernel(function)) => if lock_waits.any(part => function.contains(part)) {
+    some(:kernel(function)) => if file_lock_waits.any(part => function.contains(part)) {
       :turn
     } else {
       :job

@@ -200,7 +200,7 @@ fn describe_place(place: Place) -> Text {
 
 table describe_hint(hint: Hint) -> Str {
   :one_futex => "likely. They all sleep on one futex, which is a shared lock or queue"
-  :futexes   => "possible. They mostly sleep on futexes, but weren't all seen to share one"
+  :locks     => "possible. They mostly sleep on futexes or file locks, but weren't all seen to share one"
   :elsewhere => "unconfirmed. They mostly sleep elsewhere, and timers or pipes can cause turns too"
   :unknown   => "unconfirmed. The kernel didn't show where they sleep"
 }

@@ -1,12 +1,12 @@
 // Sums up where threads were found asleep. That never decides who's in a group, but it's the most
 // direct evidence of what the group takes turns behind.
-import ./procfs { Place }
+import ./procfs { Place, cause_of }
 import ./recording { Recording }
 
 // `threads` is how many of the threads were found there at least once.
 pub data Tally { place: Place, looks: Int, threads: Size }
 
-pub type Hint = one_futex | futexes | elsewhere | unknown
+pub type Hint = one_futex | locks | elsewhere | unknown
 
 // Returns the commonest place first. `members` are positions among the recording's threads.
 pub fn by_place(recording: Recording, members: [Size]) -> List<Tally> {
@@ -28,12 +28,12 @@ pub fn hint(tallies: [Tally], threads: Size) -> Hint {
   looks = tallies.sum(tally => tally.looks)
   if looks == 0 { return :unknown }
 
-  futexes = tallies.filter(tally => tally.place is :futex(_) | :hidden_futex)
-  if futexes.any(
+  locks = tallies.filter(tally => cause_of(tally.place) is :turn)
+  if locks.any(
     tally => tally.place is :futex(_) and tally.threads == threads and 4 * tally.looks >= looks
   ) {
     return :one_futex
   }
 
-  if 2 * futexes.sum(tally => tally.looks) >= looks { :futexes } else { :elsewhere }
+  if 2 * locks.sum(tally => tally.looks) >= looks { :locks } else { :elsewhere }
 }

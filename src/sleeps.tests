@@ -11,11 +11,11 @@ fn hint_for(first: [(Place, Int)], second: [(Place, Int)]) -> Hint {
 test "a futex is shared only if every thread slept on it, and often" {
   expect hint_for([(:futex(8), 1), (:timer, 6)], [(:futex(8), 1)]) == :one_futex
   expect hint_for([(:futex(8), 1), (:timer, 7)], [(:futex(8), 1)]) == :elsewhere
-  expect hint_for([(:futex(8), 90)], [(:futex(16), 1)]) == :futexes
+  expect hint_for([(:futex(8), 90)], [(:futex(16), 1)]) == :locks
 }
 
 test "futexes with hidden addresses aren't taken to be the same one" {
-  expect hint_for([(:hidden_futex, 5)], [(:hidden_futex, 5)]) == :futexes
+  expect hint_for([(:hidden_futex, 5)], [(:hidden_futex, 5)]) == :locks
 }
 
 test "no looks give no hint" { expect hint_for([], []) == :unknown }
