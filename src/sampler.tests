@@ -103,6 +103,18 @@ test "a thread that takes over another's id is recorded apart from it" {
     == [(70, 0s, 0s), (71, 0s, 0s), (70, 40ms, 10ms)]
 }
 
+test "the watch goes on if a thread ends, and a new one has its id by the next sample" {
+  start_process()
+  start_thread(71)
+  recording = record_during(2s, () => {
+    show(71, "R", 0s)  // A busy thread is read first, from the second window on.
+    wait(700ms)
+    Disk.read_at_yielding.answer_next(:failed(:other))  // This is "no such process".
+  })
+
+  expect recording.threads.map(thread => thread.id) == [70, 71, 71]
+}
+
 test "a thread is confined if it's pinned when it's found, though not for long" {
   start_process()
   allow(70, "2")
