@@ -14,6 +14,7 @@ type Kernel {
   last_read: MonotonicTime? = none,
 
   reads_until_exit: Int = Int.max_value(),
+  reuses_ids: Bool = false,  // After the exit, other threads are at the same paths.
 }
 
 Kernel is Disk {
@@ -31,7 +32,7 @@ Kernel is Disk {
     }
 
     @reads_until_exit -= 1
-    if @reads_until_exit == 0 {
+    if @reads_until_exit == 0 and not @reuses_ids {
       Fs.files.retain((path, _) => not path.starts_with("/proc/70/"))
     }
 
@@ -99,11 +100,12 @@ test "a sleep that begins during a sample is recorded in it" {
 }
 
 // These reads cover finding the two threads, and several samples.
-test "a process may end at any read, which isn't a failure" {
+test "a process may end at any read, which isn't a failure, even if its ids are used again" {
   start_process()
   start_thread(71)
   show(70, "R", 0s)
-  (recording, ending) = with Disk = Kernel { reads_until_exit: each(1..30) } { record_for(10s) }
+  kernel = Kernel { reads_until_exit: each(1..30), reuses_ids: each(false, true) }
+  (recording, ending) = with Disk = take kernel { record_for(10s) }
   expect ending == :process_ended
   expect recording.length() < 500ms
 }
