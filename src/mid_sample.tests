@@ -113,6 +113,8 @@ test "a process may end at any read, which isn't a failure, even if its ids are 
 test "a process has ended if the kernel answers \"no such process\" for its path too" {
   start_process()
   Fs.stat_path.answer_next(:failed(:other))
-  (_, ending) = with Disk = Kernel { reads_until_exit: 10 } { record_for(10s) }
+
+  // It ends just before its threads are listed, by path.
+  (_, ending) = with Disk = Kernel { reads_until_exit: 1 } { record_for(10s) }
   expect ending == :process_ended
 }

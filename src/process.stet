@@ -47,8 +47,8 @@ fn shows_addresses(id: Int) -> Bool {
 // Returns no ids once the process has gone.
 pub fn Process.thread_ids(self) -> List<Int> {
   _ = @stat.read_exact(0, 1) catch e {
-    if e.reason is :other { return [] }  // This is "no such process".
-    fail Failure.unreadable(e)
+    expect_owner_gone(e)
+    return []
   }
 
   names = io.list_names("/proc/{@id}/task") catch e {
@@ -73,7 +73,7 @@ pub fn Process.probe(self, id: Int) -> Probe? {
 
 pub fn Process.state(self, edit probe: Probe) -> State {
   size = probe.stat.read_at(0, edit probe.buffer) catch e {
-    @expect_gone(probe.id, e)
+    expect_owner_gone(e)
     return :ended
   }
 
@@ -82,7 +82,7 @@ pub fn Process.state(self, edit probe: Probe) -> State {
 
 pub fn Process.counters(self, edit probe: Probe) -> Counters? {
   size = probe.schedstat.read_at(0, edit probe.buffer) catch e {
-    @expect_gone(probe.id, e)
+    expect_owner_gone(e)
     return none
   }
 
@@ -124,8 +124,14 @@ fn Process.read(self, id: Int, file: Str) -> List<u8>? {
   }
 }
 
-// Passes the error on, unless the thread's end explains it. The kernel's "no such process" arrives
-// as :other, like any unusual error, so the reason alone can't say.
+// Passes on an error from a file that's already open, unless it's "no such process", which arrives
+// as :other. The file's path is no guide, since another thread may have been given the same id.
+fn expect_owner_gone(error: io.Error) {
+  if error.reason is not :other { fail Failure.unreadable(error) }
+}
+
+// Passes on an error from opening one of a thread's files, unless the thread's end explains it. The
+// reason alone can't say, since a kernel may lack the file.
 fn Process.expect_gone(self, id: Int, error: io.Error) {
   is_there = io.exists(@path(id, "stat")) catch e {
     if e.reason is not :other { fail Failure.unreadable(e) }
