@@ -25,8 +25,13 @@ pub fn allow(id: Int, processors: Str) {
   Fs.write_file("/proc/70/task/{id}/status", "Cpus_allowed_list:\t{processors}\n")
 }
 
+// `threads` is the kernel's count, which includes a first thread that has ended.
+pub fn stat_line(id: Int, name: Str, state: Str, threads: Int = 1) -> Text {
+  "{id} ({name}) {state} 1 70 70 0 -1 4194368 95 0 0 0 3 1 0 0 20 0 {threads} 0 5120 0 0\n"
+}
+
 pub fn show(id: Int, state: Str, ran: Duration, wchan: Str = "0", waited: Duration = 0s) {
-  Fs.write_file("/proc/70/task/{id}/stat", "{id} (worker) {state} 1 70")
+  Fs.write_file("/proc/70/task/{id}/stat", stat_line(id, "worker", state))
   Fs.write_file(
     "/proc/70/task/{id}/schedstat",
     "{ran.micros() * 1000} {waited.micros() * 1000} 1\n",

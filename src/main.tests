@@ -2,6 +2,7 @@
 import sim
 import tasks
 import server/scenarios { CommandResult, run_command, start_command, write_file }
+import ./made_up_proc { stat_line }
 
 fn write_status(id: Int, allowed: Str) {
   write_file("/proc/70/task/{id}/status", "Tgid:\t70\nCpus_allowed_list:\t{allowed}\n")
@@ -9,7 +10,7 @@ fn write_status(id: Int, allowed: Str) {
 }
 
 fn add_thread(id: Int, name: Str, state: Str) {
-  write_file("/proc/70/task/{id}/stat", "{id} ({name}) {state} 1 70")
+  write_file("/proc/70/task/{id}/stat", stat_line(id, name, state))
   write_file("/proc/70/task/{id}/schedstat", "1000 0 1\n")
   write_status(id, "0-7")
 }
@@ -99,6 +100,14 @@ test "a signal ends the watch with a report" with scenarios {
     command.signal(each(:int, :term))
     expect command.wait_for_exit(1s) == 0
     expect command.stdout().starts_with("Watched process 70 for 1.2 s, until interrupted: ")
+  })
+}
+
+test "a process is running, though its first thread has ended and the next was missed"
+    with scenarios {
+  with_process(() => {
+    write_file("/proc/70/task/70/stat", stat_line(70, "audio", "Z", threads: 2))
+    expect run_command("70 --for 1s").stdout.starts_with("Watched process 70 for 1.0 s: ")
   })
 }
 
