@@ -3,7 +3,7 @@ import clock { FakeRandom }
 import sim
 import sockets { FakeSignals }
 import system { FakeDisk }
-import ./made_up_proc { allow, record_for, show, start_process, start_thread }
+import ./made_up_proc { allow, record_for, show, start_process, start_thread, stat_line }
 import ./recording { Wait }
 import ./standing { Standing }
 
@@ -85,6 +85,34 @@ test "the watch ends when the process does" {
 
   expect ending == :process_ended
   expect 700ms <= recording.length() < 750ms
+}
+
+type StageMs = Int where 1 <= it <= 300
+
+// In each stage, the process's one live thread is either there to be found, or always just missed.
+data Stage { ms: StageMs, is_listed: Bool }
+type Stages = List<Stage> where 1 <= it.size <= 5
+
+test "the watch lasts just as long as the process, however its threads come and go" (stages: Stages)
+    with Random = FakeRandom { seed: 1 } {
+  start_process()
+  ((recording, ending), _) = tasks.all(
+    () => record_for(10s),
+    () => {
+      Fs.write_file("/proc/70/task/70/stat", stat_line(70, "main", "Z", threads: 2))
+      for index, stage in stages {
+        if stage.is_listed { start_thread(71 + index) }
+        wait(1ms * stage.ms)
+        if stage.is_listed { show(71 + index, "Z", 0s) }
+      }
+
+      Fs.write_file("/proc/70/task/70/stat", stat_line(70, "main", "Z", threads: 1))
+    },
+  )
+
+  life = 1ms * stages.sum(stage => stage.ms)
+  expect ending == :process_ended
+  expect life <= recording.length() < life + 50ms
 }
 
 test "a thread that takes over another's id is recorded apart from it" {
