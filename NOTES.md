@@ -24,7 +24,7 @@ SPEC.md gives no numbers. These are the readings that were chosen, and the owner
 
 ## Other rules
 - A PID may be that of any thread, and the whole process is watched.
-- The watch also ends, with a report, at SIGTERM or when the process ends.
+- The watch also ends, with a report, at SIGTERM or when the process ends, which is when its last thread does.
 - The watch ends with the first sample after `--for` has passed, so a long `--every` makes it run over.
 - `--window` has to be at least 10 times `--every`.
 - A thread counts as busy for the pair test only if two reads in a row find it running or ready to run.

@@ -59,6 +59,20 @@ pub fn Process.thread_ids(self) -> List<Int> {
   names.filter_map(name => name.to_int()).sorted()
 }
 
+// A listing can miss every live thread, if each starts the next and ends. So this goes by the
+// kernel's count, which includes the first thread even after it has ended.
+pub fn Process.has_ended(self) -> Bool {
+  var buffer: [u8; 512] = [0; 512]  // This holds stat well past the count.
+  size = @stat.read_at(0, edit buffer) catch e {
+    expect_owner_gone(e)
+    return true
+  }
+
+  state = procfs.parse_state(buffer[..size]) else fail Failure.malformed(@stat.name)
+  threads = procfs.parse_thread_count(buffer[..size]) else fail Failure.malformed(@stat.name)
+  state is :ended and threads == 1
+}
+
 // This and the functions below return none, or :ended, for a thread that has gone.
 pub fn Process.probe(self, id: Int) -> Probe? {
   Probe {

@@ -30,6 +30,12 @@ pub fn parse_state(stat: [u8]) -> State? {
   }
 }
 
+// Parses the 20th field of a `stat` file, which counts the threads in its process.
+pub fn parse_thread_count(stat: [u8]) -> Int? {
+  (_, after_name) = stat.cut_last(')')
+  (try (try after_name).words().get(17)).to_int()
+}
+
 pub fn parse_name(stat: [u8]) -> Text? {
   name = try stat.slice((try stat.find('(')) + 1, try stat.find_last(')'))
   name.utf8_lossy()

@@ -6,6 +6,12 @@ test "reads a thread's state and name" {
   expect parse_name("71 (encoder) R 1") == "encoder"
 }
 
+test "reads how many threads the process has" {
+  stat = "70 (a) 1 (b) Z 1 70 70 0 -1 4227084 95 0 0 0 3 1 0 0 20 0 9 0 5120 0 0"
+  expect parse_thread_count(stat) == 9
+  expect parse_thread_count("70 (audio) Z 1 70") is none
+}
+
 test "a name can't pass for a state" (name: List<u8>) {
   stat = concat(["71 (", name, ") R (x) S 1 71"])
   expect parse_state(stat) == :asleep
@@ -37,6 +43,7 @@ test "finds a thread's process" {
 test "no bytes make a parser panic" (bytes: List<u8>) {
   _ = parse_state(bytes)
   _ = parse_name(bytes)
+  _ = parse_thread_count(bytes)
   _ = parse_counters(bytes)
   _ = parse_processors(bytes)
   _ = parse_affinity(bytes)

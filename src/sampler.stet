@@ -43,7 +43,9 @@ pub fn record(process: Process, schedule: Schedule, signals: SignalQueue) -> (Re
   deadline = sampler.window_start + schedule.length
   loop {
     sampler.find_new_threads()
-    if sampler.watched.is_empty() { return (sampler.recording, :process_ended) }
+    if sampler.watched.is_empty() and process.has_ended() {
+      return (sampler.recording, :process_ended)
+    }
 
     window_end = min(Clock.monotonic() + schedule.window, deadline)
     is_interrupted = sampler.record_window(window_end, schedule.mean_gap, signals)

@@ -23,6 +23,10 @@ expect "$crowd" 'worker .* mostly waiting for a processor'
 watch 3s churn 3 100 0
 expect 1 '^Watched process [0-9]+ for 3\.[0-9] s: '
 
+# Nor has the process ended, though a listing finds no thread that's still alive.
+watch 2s relay 1 300 0
+expect 1 '^Watched process [0-9]+ for 2\.[0-9] s: '
+
 # However long it takes to list the threads, none can run for more than all of the time.
 watch 3s one-busy 2000 1000 0
 expect 1 ': 2,001 threads used (0\.[0-9]+|1\.0[0-2]) processors'

@@ -16,6 +16,7 @@
 //   free       they share nothing
 //   phases     each works alone for 400 ms, while the others keep waking to check the time
 //   churn      each keeps starting threads that end at once
+//   relay      each works once, starts the next and ends, and the main thread has ended too
 #define _GNU_SOURCE
 #include <fcntl.h>
 #include <pthread.h>
@@ -53,6 +54,14 @@ static void lock_range(int file, short type) {
 
 static void *brief(void *us) {
   compute((long)us);
+  return NULL;
+}
+
+static void *relay(void *unused) {
+  pthread_t next;
+  pthread_detach(pthread_self());
+  compute(work_us);
+  if (age_us() < 60000000) pthread_create(&next, NULL, relay, NULL);
   return NULL;
 }
 
@@ -114,7 +123,8 @@ int main(int count, char **arguments) {
   }
   for (long number = 0; number < threads; number++) {
     pthread_t thread;
-    if (pthread_create(&thread, NULL, worker, (void *)number) != 0) return 1;
+    if (pthread_create(&thread, NULL, is("relay") ? relay : worker, (void *)number) != 0) return 1;
   }
+  if (is("relay")) pthread_exit(NULL);
   sleep(60);
 }
