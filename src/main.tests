@@ -86,6 +86,13 @@ test "samples every 2 ms for 10 s, unless it's told otherwise" with scenarios {
   })
 }
 
+test "the watch ends on time, though the next sample is far off" with scenarios {
+  with_process(() => {
+    output = run_command("70 --for 1s --every 1m --window 10m").stdout
+    expect output.starts_with("Watched process 70 for 1.0 s: ")
+  })
+}
+
 test "lists the pairs only if it's asked to" with scenarios {
   with_process(() => {
     expect not run_command("70 --for 1s").stdout.contains("VERDICT")
