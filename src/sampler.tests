@@ -351,6 +351,18 @@ test "a thread's name is read again, since most are named after they start" {
   expect recording.threads[0].name == "encoder"
 }
 
+type Length = Int where 1 <= it <= 2000
+type Gap = Int where 1 <= it <= 5000
+
+// The simulated clock rounds each wait up to a whole millisecond.
+test "the watch takes the time that was asked for, with any gaps" (ms: Length, gap: Gap, seed: u64)
+    with Random = FakeRandom { seed } {
+  start_process()
+  (recording, ending) = record_for(1ms * ms, mean_gap: 1ms * gap)
+  expect ending == :finished
+  expect 1ms * ms <= recording.length() <= 1ms * (ms + 1)
+}
+
 // The counters keep running between windows, so time that belonged to none would inflate the use.
 test "the windows cover the whole watch, however slow the reads are" {
   start_process()
