@@ -25,7 +25,7 @@ SPEC.md gives no numbers. These are the readings that were chosen, and the owner
 ## Other rules
 - A PID may be that of any thread, and the whole process is watched.
 - The watch also ends, with a report, at SIGTERM or when the process ends, which is when its last thread does.
-- The watch ends with the first sample after `--for` has passed, so a long `--every` makes it run over.
+- The last sample is taken as `--for` runs out, however long `--every` is.
 - `--window` has to be at least 10 times `--every`.
 - A thread counts as busy for the pair test only if two reads in a row find it running or ready to run.
 - A thread is confined if it was ever seen to be allowed just one online processor. That's checked when it's found, at the end of each window in which it worked, and once in every 10 of its busy samples, so a briefer pinning may be missed. A CPU quota isn't confinement, but time lost to one counts as waiting.

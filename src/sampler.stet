@@ -47,8 +47,7 @@ pub fn record(process: Process, schedule: Schedule, signals: SignalQueue) -> (Re
       return (sampler.recording, :process_ended)
     }
 
-    window_end = min(Clock.monotonic() + schedule.window, deadline)
-    is_interrupted = sampler.record_window(window_end, schedule.mean_gap, signals)
+    is_interrupted = sampler.record_window(schedule, deadline, signals)
     if is_interrupted { return (sampler.recording, :interrupted) }
     if sampler.window_start >= deadline { return (sampler.recording, :finished) }
   }
@@ -73,13 +72,15 @@ fn Sampler.find_new_threads(edit self) {
 // Returns whether a signal cut the window short.
 fn Sampler.record_window(
   edit self,
-  end: MonotonicTime,
-  mean_gap: Duration,
+  schedule: Schedule,
+  deadline: MonotonicTime,
   signals: SignalQueue,
 ) -> Bool {
+  end = min(Clock.monotonic() + schedule.window, deadline)
   var samples: Size = 0
   loop {
-    is_interrupted = pause(random_gap(mean_gap), signals)
+    time_left = max(deadline - Clock.monotonic(), 0s)
+    is_interrupted = pause(min(random_gap(schedule.mean_gap), time_left), signals)
     @take_sample(samples)
     now = Clock.monotonic()
     samples += 1
