@@ -119,7 +119,7 @@ test "a thread that takes over another's id is recorded apart from it" {
   start_process()
   start_thread(71)
   show(70, "R", 5s, waited: 5s)
-  (ran, waited) = each((1s, 6s), (6s, 1s))
+  (ran, waited) = each((1s, 6s), (6s, 1s), (60s, 6s))
   recording = record_during(1s, () => {
     wait(200ms)
     show(70, "R", ran, waited: waited)
