@@ -131,6 +131,18 @@ test "a thread that takes over another's id is recorded apart from it" {
     == [(70, 0s, 0s), (71, 0s, 0s), (70, 40ms, 10ms)]
 }
 
+// The kernel's count of a running thread may be up to a second behind.
+test "no thread runs for much longer than it's watched, whoever takes its id" {
+  start_process()
+  show(70, each("S", "R"), 5s, waited: 5s)
+  recording = record_during(300ms, () => {
+    wait(100ms)
+    show(70, "S", each(0s, 5s, 6s, 6.4s, 1h), waited: each(0s, 5s, 1h))
+  })
+
+  expect recording.threads.sum(thread => thread.ran()) <= recording.length() + 1s
+}
+
 test "the watch goes on if a thread ends, and a new one has its id by the next sample" {
   start_process()
   start_thread(71)
