@@ -25,6 +25,7 @@ SPEC.md gives no numbers. These are the readings that were chosen, and the owner
 ## Other rules
 - A PID may be that of any thread, and the whole process is watched.
 - The watch also ends, with a report, at SIGTERM or when the process ends, which is when its last thread does.
+- A thread that calls `exec` is listed again, under the id that it takes over. That's noticed by a jump in the counters, so up to a second of its past may be counted for the main thread.
 - The last sample is taken as `--for` runs out, however long `--every` is.
 - `--window` has to be at least 10 times `--every`.
 - A thread counts as busy for the pair test only if two reads in a row find it running or ready to run.

@@ -6,6 +6,9 @@ import ./procfs { Cause, Counters, State }
 import ./recording { Activity, Recording, Thread, Window }
 import ./standing { min_expected_overlaps }
 
+// On a processor that has no timer tick, a running thread's count is only updated this often.
+const max_counter_lag = 1s
+
 pub data Schedule { length: Duration, window: Duration, mean_gap: Duration }
 
 pub type Ending = finished | process_ended | interrupted
@@ -35,12 +38,21 @@ type Sampler {
   // When the last window's final sample was taken. The counters keep running while the threads are
   // listed again, so that time has to belong to the next window.
   window_start: MonotonicTime,
+
+  counters_read: MonotonicTime,  // No thread's latest counters are older than this.
 }
 
 // Any signal in the queue ends the watch early.
 pub fn record(process: Process, schedule: Schedule, signals: SignalQueue) -> (Recording, Ending) {
-  var sampler = Sampler { process, recording: Recording {}, window_start: Clock.monotonic() }
-  deadline = sampler.window_start + schedule.length
+  start = Clock.monotonic()
+  deadline = start + schedule.length
+  var sampler = Sampler {
+    process,
+    recording: Recording {},
+    window_start: start,
+    counters_read: start,
+  }
+
   loop {
     sampler.find_new_threads()
     if sampler.watched.is_empty() and process.has_ended() {
@@ -126,16 +138,21 @@ fn Sampler.take_sample(edit self, sample: Size) {
     if thread.state is :busy { thread.busy.push(sample) } else { thread.fleeting.push(sample) }
   }
 
+  last_read = replace(edit @counters_read, Clock.monotonic())
   for edit thread in @watched {
     if thread.state is :ended { continue }
-
-    // Counters go back when another thread takes over this id, by calling exec.
     match @process.counters(edit thread.probe) {
-      some(now) if now.ran >= thread.latest.ran and now.waited >= thread.latest.waited =>
+      some(now) if is_same_thread(thread.latest, now, Clock.monotonic() - last_read) =>
         thread.latest = now
       else => thread.state = :ended
     }
   }
+}
+
+// A thread that calls exec takes over the first thread's id, and brings its own counters. One
+// thread's can't go back, and it can't run for longer than the time that has passed.
+fn is_same_thread(before: Counters, now: Counters, elapsed: Duration) -> Bool {
+  now.waited >= before.waited and 0s <= now.ran - before.ran <= elapsed + max_counter_lag
 }
 
 // A look costs more than a whole sample of a few threads, so each sample gets just one, at a thread

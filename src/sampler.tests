@@ -131,6 +131,21 @@ test "a thread that takes over another's id is recorded apart from it" {
     == [(70, 0s, 0s), (71, 0s, 0s), (70, 40ms, 10ms)]
 }
 
+test "a thread that runs all through a long gap between samples is still the same thread" {
+  start_process()
+  ((recording, _), _) = tasks.all(
+    () => record_for(60s, mean_gap: 10s),
+    () => {
+      for second in 1..60 {
+        wait(1s)
+        show(70, "R", 1s * second)
+      }
+    },
+  )
+
+  expect recording.threads.map(thread => thread.ran()) == [59s]
+}
+
 // The kernel's count of a running thread may be up to a second behind.
 test "no thread runs for much longer than it's watched, whoever takes its id" {
   start_process()
