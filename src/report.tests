@@ -67,6 +67,21 @@ test "says why two threads that are never busy together aren't a group" {
   expect light.count("has 1 rival, but fits no group") == 2
 }
 
+// The threads hold one lock in order, for `hold` samples each.
+fn report_on_lock(threads: Size, hold: Size, windows: Size) -> Text {
+  recording =
+    made_up.record(threads, windows, (thread, sample) => sample / hold % threads == thread)
+  write(100, recording, :finished, false)
+}
+
+test "suggests a longer window for eight threads that each hold a lock for 50 ms" {
+  expect report_on_lock(8, 25, 20).contains("a longer --window")
+}
+
+test "suggests a longer watch for so many threads behind a lock that each is seldom busy" {
+  expect report_on_lock(300, 1, 8).contains("A longer --for")
+}
+
 // Threads 0 to 2 are all rivals, and each pair has different evidence.
 fn uneven_pairs() -> Pairs {
   Map.of_pairs([
