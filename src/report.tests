@@ -82,6 +82,16 @@ test "suggests a longer watch for so many threads behind a lock that each is sel
   expect report_on_lock(300, 1, 8).contains("A longer --for")
 }
 
+test "threads behind one lock are found as a group, or else I'm told to watch for longer" {
+  threads = each(2, 3, 8, 13, 30, 110, 400)
+  hold = each(1, 4, 25, 60, 125, 300)
+  windows = each(1, 4, 20)
+  if threads * hold > windows * made_up.window_samples { return }  // Some would get no turn.
+
+  text = report_on_lock(threads, hold, windows)
+  expect text.contains("Group 1: {threads} threads ") != text.contains(" --for")
+}
+
 // Threads 0 to 2 are all rivals, and each pair has different evidence.
 fn uneven_pairs() -> Pairs {
   Map.of_pairs([
