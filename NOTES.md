@@ -40,6 +40,7 @@ SPEC.md gives no numbers. These are the readings that were chosen, and the owner
 - A mutex that inherits priority is a futex, and both `flock` and `fcntl` locks are file locks.
 - The report names the gain from overlapping waits whenever it rounds to 0.01 or more.
 - Time that a thread spends in the kernel, handing a lock over, counts as work.
+- The report suggests a longer `--for` if a pair was seen too little to judge, or if the threads that were seldom busy used a tenth of a processor between them. Otherwise it suggests a longer `--window` if a thread in no group was taken to be in a separate phase from another.
 - `--pairs` leaves out pairs in separate phases, and threads that were set aside.
 - Each thread takes two open files. If the system's limit is too low for that, the watch fails and says so.
 - A sample takes a few microseconds for each thread, and a few more for each that has just fallen asleep, so a process with thousands gets fewer samples than `--every` asks for.

@@ -115,7 +115,7 @@ pub fn analyze(recording: Recording) -> Analysis {
   Analysis { max_chance, groups: find_groups(recording, candidates, pairs), pairs }
 }
 
-fn find_candidates(recording: Recording) -> List<Size> {
+pub fn find_candidates(recording: Recording) -> List<Size> {
   claim every index in result {
     index < recording.threads.size and could_run_freely(recording, recording.threads[index])
   }

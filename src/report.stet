@@ -27,14 +27,38 @@ pub fn write(process_id: Int, recording: Recording, ending: Ending, shows_pairs:
     sections.push("No group of threads was found to take turns.\n")
   }
 
-  if found.pairs.any((_, pair) => needs_more_time(pair.verdict)) {
+  if was_seen_too_little(recording, found.pairs) {
     sections.push(
       "Some pairs were seen too little to judge. A longer --for may settle them,\n"
         + "with a longer --window too if the threads seldom swap.\n"
     )
+  } else if may_hide_slow_turns(recording, found) {
+    sections.push(
+      "Some threads didn't swap back and forth within a window, so they weren't compared.\n"
+        + "If they may be taking slow turns, try a longer --window and --for.\n"
+    )
   }
 
   sections.join("\n")
+}
+
+// Threads that are each seldom busy have no pairs, but enough of them can still fill a processor.
+fn was_seen_too_little(recording: Recording, pairs: Pairs) -> Bool {
+  var unjudged = 0s
+  for thread in recording.threads {
+    if standing.of(recording, thread) is :seldom_busy { unjudged += thread.ran() }
+  }
+
+  unjudged * 10 >= recording.length() or pairs.any((_, pair) => needs_more_time(pair.verdict))
+}
+
+// Turns that are slow beside the window can't be told from phases.
+fn may_hide_slow_turns(recording: Recording, found: Analysis) -> Bool {
+  candidates = analysis.find_candidates(recording)
+  candidates.any(a => {
+    not found.groups.any(group => group.members.has(a))
+      and candidates.any(b => a != b and analysis.pair_of(found.pairs, a, b) is none)
+  })
 }
 
 fn needs_more_time(verdict: Verdict) -> Bool { verdict is :too_few_observations | :may_be_chance }

@@ -53,7 +53,13 @@ fn report_on(windows: Size, is_busy: fn(Int, Int) -> Bool) -> Text {
 test "says why two threads that are never busy together aren't a group" {
   phases = report_on(4, (thread, sample) => sample / 500 == thread)
   expect phases.count("nothing to compare in its phases") == 2
-  expect phases.ends_with("No group of threads was found to take turns.\n")
+  expect phases.ends_with("""
+    No group of threads was found to take turns.
+
+    Some threads didn't swap back and forth within a window, so they weren't compared.
+    If they may be taking slow turns, try a longer --window and --for.
+
+    """)
 
   rare = report_on(4, (thread, sample) => sample % 25 == thread)
   expect rare.count("too little evidence") == 2
@@ -90,6 +96,14 @@ test "threads behind one lock are found as a group, or else I'm told to watch fo
 
   text = report_on_lock(threads, hold, windows)
   expect text.contains("Group 1: {threads} threads ") != text.contains(" --for")
+}
+
+test "gives no advice about two pools that follow each other, if both were found" {
+  var rng = random.new(1)
+  holders = made_up.holders(edit rng, 2, 1, 8)
+  recording =
+    made_up.record(4, 8, (thread, sample) => holders[sample] + sample / 1000 * 2 == thread)
+  expect write(100, recording, :finished, false).ends_with("Keep:      1 of 2 threads.\n")
 }
 
 // Threads 0 to 2 are all rivals, and each pair has different evidence.
