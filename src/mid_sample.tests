@@ -3,7 +3,7 @@
 import sockets { FakeSignals }
 import system { At, FakeDisk, FileAccess, OpenFile, OpenMode }
 import ./made_up_proc { record_for, show, start_process, start_thread }
-import ./recording { Wait }
+import ./recording { Thread, Wait }
 
 with Fs, Disk, FileInfo, FileControl = FakeDisk.new(), Signals = FakeSignals.new()
 
@@ -11,10 +11,27 @@ with Fs, Disk, FileInfo, FileControl = FakeDisk.new(), Signals = FakeSignals.new
 type Kernel {
   busy_reads: Int = 0,  // Thread 71 is busy for this many reads at the start of each sample.
   busy_reads_left: Int = 0,
+
+  // This many threads, from 71 up, take a sample each in turn. A turn lasts from the first read of
+  // its thread until three more files have been read.
+  brief_workers: Int = 0,
+  samples: Int = 0,
+  reads_into_turn: Int? = none,
+
   last_read: MonotonicTime? = none,
 
   reads_until_exit: Int = Int.max_value(),
   reuses_ids: Bool = false,  // After the exit, other threads are at the same paths.
+}
+
+fn Kernel.show_brief_turn(edit self, edit stat: [u8]) {
+  @reads_into_turn = @reads_into_turn.map(reads => reads + 1)
+  start = "{71 + @samples % @brief_workers} (worker) "
+  if not stat.starts_with(start) { return }
+
+  reads = @reads_into_turn else 0
+  @reads_into_turn = reads
+  if reads <= 3 { stat[start.size] = 'R' }
 }
 
 Kernel is Disk {
@@ -24,7 +41,11 @@ Kernel is Disk {
     result = Disk.read_at(file, at, edit into)
     if replace(edit @last_read, Clock.monotonic()) != Clock.monotonic() {
       @busy_reads_left = @busy_reads
+      @samples += 1
+      @reads_into_turn = none
     }
+
+    if @brief_workers > 0 and at == 0 { @show_brief_turn(edit into) }
 
     if @busy_reads_left > 0 and into.starts_with("71 (worker) S") {
       @busy_reads_left -= 1
@@ -97,6 +118,23 @@ test "a sleep that begins during a sample is recorded in it" {
   (recording, _) = with Disk = Kernel { busy_reads: 2 } { record_for(1s, mean_gap: 20ms) }
   expect recording.threads[1].busy_samples() == recording.samples()
   expect recording.threads[1].waits == [Wait { start: 0, end: recording.samples(), cause: :job }]
+}
+
+// Each worker's record in a process that also has idle threads, which started later.
+fn record_brief_workers(workers: Int, idle: Int, length: Duration) -> List<Thread> {
+  start_process()
+  for id in 71..=70 + workers + idle { start_thread(id) }
+  (recording, _) = with Disk = Kernel { brief_workers: workers } {
+    record_for(length, mean_gap: 20ms)
+  }
+
+  recording.threads[1..=workers]
+}
+
+test "idle threads don't keep a brief turn from being seen, once they're known to be idle" {
+  worker = record_brief_workers(1, 20, 1500ms)[0]
+  expect worker.activity[1].fleeting.is_empty()
+  expect not worker.activity[1].busy.is_empty()
 }
 
 // These reads cover finding the two threads, and several samples.
