@@ -1,5 +1,6 @@
 // These tests change a simulated /proc between one read and the next, as a real kernel does. No
 // simulated time passes within a sample, so a task couldn't do that.
+import clock { FakeRandom }
 import sockets { FakeSignals }
 import system { At, FakeDisk, FileAccess, OpenFile, OpenMode }
 import ./made_up_proc { record_for, show, start_process, start_thread }
@@ -135,6 +136,14 @@ test "idle threads don't keep a brief turn from being seen, once they're known t
   worker = record_brief_workers(1, 20, 1500ms)[0]
   expect worker.activity[1].fleeting.is_empty()
   expect not worker.activity[1].busy.is_empty()
+}
+
+// A turn lasts until its second read only if its thread is among the last three of the six.
+test "threads that work alike are seen busy alike, whatever their ids and however many are idle"
+    with Random = FakeRandom { seed: 1 } {
+  for worker in record_brief_workers(6, each(0, 10), 20s) {
+    expect 25 <= 100 * worker.busy_samples() / worker.sightings() <= 75
+  }
 }
 
 // These reads cover finding the two threads, and several samples.
