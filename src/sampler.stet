@@ -230,8 +230,14 @@ fn Sampler.close_window(edit self, window: Window) {
   @recording.windows.push(window)
   @watched.retain(thread => thread.state is not :ended)
 
-  // Working threads go side by side, so that idle ones don't lengthen the time between their reads.
-  @watched.sort_by(thread => thread.was_idle)
+  @reorder()
+}
+
+// A thread that's read early waits longer for its second read, and so is seen busy less often. So
+// idle threads go first, where they delay nobody's, and the rest get new places in each window.
+fn Sampler.reorder(edit self) {
+  for position in 1..@watched.size { @watched.swap(position, Random.below(position + 1)) }
+  @watched.sort_by(thread => not thread.was_idle)
 }
 
 // Returns what the thread did in the current window, and starts its next.

@@ -162,7 +162,7 @@ test "the watch goes on if a thread ends, and a new one has its id by the next s
   start_process()
   start_thread(71)
   recording = record_during(2s, () => {
-    show(71, "R", 0s)  // A busy thread is read first, from the second window on.
+    show(70, "R", 0s)  // The idle one is read first, from the second window on.
     wait(700ms)
     Disk.read_at_yielding.answer_next(:failed(:other))  // This is "no such process".
   })
