@@ -1,6 +1,14 @@
 # Notes
 
 ## Open questions
+The rule on sleep goes only by where a thread sleeps, and in these cases that breaks rule 8 or 9 below.
+- Should a System V semaphore count as a lock? It doesn't, so eight threads behind one are said to run 8 times as fast as one, and all are kept, though they're no faster. The kernel names that wait, so it could be added to the rule.
+- Should a futex that only one member sleeps on count as part of the job? It doesn't, so eight threads that rest in timed waits of their own are told to keep one, though they're over 5 times as fast. Telling them apart needs the futex's address, and so the right to debug the process.
+
+These follow from how a group is found.
+- Should the first line give the whole process's use? It adds up only the threads that were found, so a program that starts a thread for each 30 ms job can use two or three processors and be shown using 0.1.
+- Should a thread that's queued for a processor count as busy? It does, so with two of four processors taken by other work, a real group can be missed or cut short, and the report doesn't say why.
+
 SPEC.md gives no numbers. These are the readings that were chosen, and the owner may want others.
 - How much is "far less often than chance"? At most half as often.
 - How many are "enough observations"? Enough that chance predicts 10 samples with both threads busy.
@@ -28,7 +36,7 @@ SPEC.md gives no numbers. These are the readings that were chosen, and the owner
 - A thread that calls `exec` is listed again, under the id that it takes over. That's noticed by a jump in the counters, so up to a second of its past may be counted for the main thread.
 - The last sample is taken as `--for` runs out, however long `--every` is.
 - `--window` has to be at least 10 times `--every`.
-- A thread counts as busy for the pair test only if two reads in a row find it running or ready to run.
+- A thread counts as busy for the pair test only if two reads in a row find it running or ready to run. Only working threads are read between the two, except in the first window.
 - A thread is confined if it was ever seen to be allowed just one online processor. That's checked when it's found, at the end of each window in which it worked, and once in every 10 of its busy samples, so a briefer pinning may be missed. A CPU quota isn't confinement, but time lost to one counts as waiting.
 - A thread is "seldom busy" if it was busy in fewer than 10 samples, or if it mostly waited but for under 1% of the watch.
 - A window can be compared if the two threads took four turns in it, each with an eighth of the samples that its thread had to itself, or if they overlapped as much as chance predicts. Otherwise, if both were busy in it, it has a change of phase.
@@ -44,3 +52,4 @@ SPEC.md gives no numbers. These are the readings that were chosen, and the owner
 - `--pairs` leaves out pairs in separate phases, and threads that were set aside.
 - Each thread takes two open files. If the system's limit is too low for that, the watch fails and says so.
 - A sample takes a few microseconds for each thread, and a few more for each that has just fallen asleep, so a process with thousands gets fewer samples than `--every` asks for.
+- The time to write the report grows with the square of the number of threads that worked. For 14,000 it's about 5 s.

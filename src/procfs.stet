@@ -129,8 +129,8 @@ pub fn cause_of(place: Place?) -> Cause {
 // The numbers of the futex call: on x86-64, on arm64, and the two that 32-bit programs use.
 const futex_calls = [202, 98, 240, 422]
 
-// Parses the `syscall` file of a thread that was just seen on a futex. That's "NUMBER 0xARGUMENT
-// ..." unless the thread has woken. Only the futex call has the address as its first argument.
+// Parses the `syscall` file of a thread that was just seen on a futex. Unless it has woken, that's
+// "NUMBER 0xARGUMENT ...". Only the futex call has the address as its first argument.
 pub fn parse_futex(syscall: [u8]) -> Place? {
   number = try (try syscall.words().first()).parse_digits(10)
   if not futex_calls.has(number) { return :hidden_futex }

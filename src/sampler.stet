@@ -229,7 +229,6 @@ fn Sampler.close_window(edit self, window: Window) {
 
   @recording.windows.push(window)
   @watched.retain(thread => thread.state is not :ended)
-
   @reorder()
 }
 
