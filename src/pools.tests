@@ -48,6 +48,19 @@ test "a rest outside a file lock counts" {
   expect 4.0 <= outcome.keep() <= 5.0
 }
 
+test "threads behind a System V semaphore aren't all kept" {
+  outcome = watch_eight(Pool { hold: 5ms, rest: 100us, lock_wchan: "__do_semtimedop" })
+  expect outcome.speed() < 1.1
+  expect outcome.keep() == 1.0
+  expect outcome.report.contains("Lock:      possible.")
+}
+
+test "a rest outside a System V semaphore counts" {
+  outcome = watch_eight(Pool { hold: 2ms, rest: 6ms, lock_wchan: "__do_semtimedop" })
+  expect 3.3 <= outcome.speed() <= 4.7
+  expect 4.0 <= outcome.keep() <= 5.0
+}
+
 test "waiting for an answer on a socket counts" {
   outcome = watch_eight(Pool { hold: 1200us, rest: 6ms, rest_wchan: Rest.socket.wchan })
   expect 5.0 <= outcome.speed() <= 8.0

@@ -7,6 +7,7 @@
 //   two-locks  the even threads share one mutex, and the odd threads another
 //   file-lock  like lock, but it's a flock, which each takes through its own open file
 //   range-lock like file-lock, but through fcntl
+//   semaphore  like lock, but it's a System V semaphore
 //   inherit    like lock, but the mutex inherits priority, so its waiters sleep elsewhere
 //   pause      like lock, but they all sleep from 3.8 s to 6.8 s after the start
 //   doze       like pause, but from 3.8 s to 5.3 s, and they keep waking to check the time
@@ -21,15 +22,18 @@
 #include <fcntl.h>
 #include <pthread.h>
 #include <sched.h>
+#include <signal.h>
 #include <stdlib.h>
 #include <string.h>
 #include <sys/file.h>
+#include <sys/sem.h>
 #include <time.h>
 #include <unistd.h>
 
 static const char *kind;
 static long threads, work_us, rest_us, start_us;
 static pthread_mutex_t locks[2] = {PTHREAD_MUTEX_INITIALIZER, PTHREAD_MUTEX_INITIALIZER};
+static int semaphore;
 
 static int is(const char *name) { return strcmp(kind, name) == 0; }
 
@@ -50,6 +54,16 @@ static long age_us(void) { return micros(CLOCK_MONOTONIC) - start_us; }
 
 static void lock_range(int file, short type) {
   fcntl(file, F_OFD_SETLKW, &(struct flock){.l_type = type});
+}
+
+static void add_to_semaphore(short amount) {
+  semop(semaphore, &(struct sembuf){.sem_op = amount}, 1);
+}
+
+// A System V semaphore would outlive the process.
+static void remove_semaphore_and_exit(int unused) {
+  semctl(semaphore, 0, IPC_RMID);
+  _exit(0);
 }
 
 static void *brief(void *us) {
@@ -92,6 +106,10 @@ static void *worker(void *argument) {
       lock_range(file, F_WRLCK);
       compute(work);
       lock_range(file, F_UNLCK);
+    } else if (is("semaphore")) {
+      add_to_semaphore(-1);
+      compute(work);
+      add_to_semaphore(1);
     } else {
       pthread_mutex_lock(lock);
       compute(work);
@@ -115,6 +133,13 @@ int main(int count, char **arguments) {
     pthread_mutexattr_setprotocol(&attributes, PTHREAD_PRIO_INHERIT);
     pthread_mutex_init(&locks[0], &attributes);
   }
+  if (is("semaphore")) {
+    semaphore = semget(IPC_PRIVATE, 1, 0600);
+    if (semaphore < 0) return 1;
+    signal(SIGINT, remove_semaphore_and_exit);
+    signal(SIGTERM, remove_semaphore_and_exit);
+    add_to_semaphore(1);
+  }
   if (is("pinned")) {
     cpu_set_t one;
     CPU_ZERO(&one);
@@ -127,4 +152,5 @@ int main(int count, char **arguments) {
   }
   if (is("relay")) pthread_exit(NULL);
   sleep(60);
+  if (is("semaphore")) remove_semaphore_and_exit(0);
 }
