@@ -26,17 +26,19 @@ expect 1 'comes from overlapping waits'
 watch 10s lock 8 2000 1000
 expect_speed 1.3 1.8 2
 
-for kind in lock file-lock range-lock inherit pause doze; do
+for kind in lock file-lock range-lock semaphore inherit pause doze; do
   watch 10s "$kind" 8 5000 100
   expect_speed 1 1.09 1
   case $kind in
-    file-lock | range-lock) expect 1 'Lock: +possible' ;;
+    file-lock | range-lock | semaphore) expect 1 'Lock: +possible' ;;
     inherit) expect 1 'Lock: +likely' ;;
   esac
 done
 
-watch 10s file-lock 8 2000 6000
-expect_speed 3.3 4.7 '[45]'
+for kind in file-lock semaphore; do
+  watch 10s "$kind" 8 2000 6000
+  expect_speed 3.3 4.7 '[45]'
+done
 
 watch_command 10s python3 "$test_folder/../slow/gil.py"
 expect_speed 5 8 '[5-8]'

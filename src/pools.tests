@@ -88,6 +88,7 @@ table Lock        | wchan: Str {
   inheriting      | "rt_mutex_schedule"
   whole_file      | "locks_lock_inode_wait"
   range_of_a_file | "fcntl_setlk"
+  semaphore       | "__do_semtimedop"
 }
 
 table Rest | wchan: Str {

@@ -26,6 +26,11 @@ table Sleep       | wchan: Str                 | is_lock: Bool {
   whole_file      | "locks_lock_inode_wait"    | true
   range_of_a_file | "fcntl_setlk"              | true
   nfs_file        | "nlmclnt_wait"             | true
+  semaphore       | "__do_semtimedop"          | true
+  older_semaphore | "SYSC_semtimedop"          | true
+  inlined_semop   | "__x64_sys_semop"          | true
+  kernel_rwsem    | "rwsem_down_read_slowpath" | false
+  message_queue   | "do_msgrcv"                | false
   timer           | "hrtimer_nanosleep"        | false
   pipe            | "pipe_read"                | false
   socket          | "unix_stream_read_generic" | false
