@@ -2,7 +2,6 @@
 
 ## Open questions
 The rule on sleep goes only by where a thread sleeps, and in these cases that breaks rule 8 or 9 below.
-- Should a System V semaphore count as a lock? It doesn't, so eight threads behind one are said to run 8 times as fast as one, and all are kept, though they're no faster. The kernel names that wait, so it could be added to the rule.
 - Should a futex that only one member sleeps on count as part of the job? It doesn't, so eight threads that rest in timed waits of their own are told to keep one, though they're over 5 times as fast. Telling them apart needs the futex's address, and so the right to debug the process.
 
 These follow from how a group is found.
@@ -28,7 +27,7 @@ SPEC.md gives no numbers. These are the readings that were chosen, and the owner
 6. I'm never told to keep no threads, or more than the group has.
 7. Watching a program never changes or stops it.
 8. Time that my threads spend waiting on something other than a lock is never taken for time that one thread would save.
-9. Waiting for the lock never makes a thread seem worth keeping.
+9. Waiting for a futex, a file lock or a System V semaphore never makes a thread seem worth keeping.
 
 ## Other rules
 - A PID may be that of any thread, and the whole process is watched.
@@ -43,7 +42,7 @@ SPEC.md gives no numbers. These are the readings that were chosen, and the owner
 - A pair is in separate phases unless it has more windows that can be compared than windows with a change of phase.
 - A group's time together is the windows in which at least two members were busy.
 - A thread is in at most one group, and larger groups are taken first.
-- Where threads sleep is only evidence, and never decides who's in a group. A lock is "likely" if every member slept on one futex, which had at least a quarter of the looks. Otherwise it's "possible" if at least half of the looks found a futex or a file lock.
+- Where threads sleep is only evidence, and never decides who's in a group. A lock is "likely" if every member slept on one futex, which had at least a quarter of the looks. Otherwise it's "possible" if at least half of the looks found a futex, a file lock or a System V semaphore.
 - A sleep is hidden until the kernel shows where it is. It's asked again after 2, 4, 8 and so on of the sleep's samples.
 - A mutex that inherits priority is a futex, and both `flock` and `fcntl` locks are file locks.
 - The report names the gain from overlapping waits whenever it rounds to 0.01 or more.

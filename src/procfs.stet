@@ -97,18 +97,22 @@ pub fn parse_place(wchan: [u8]) -> Place? {
   if wchan.contains("nanosleep") { :timer } else { :kernel(wchan.utf8_lossy()) }
 }
 
-// Parts of the names of the kernel functions that wait for a file lock.
-// They vary with the kernel's version and compiler. A plain "lock" would match "clock" and "block".
-const file_lock_waits: List<Text> = [
+// Parts of the names of the kernel functions that wait for a file lock or a System V semaphore.
+// They vary with the kernel's version and compiler. A plain "lock" would match "clock" and "block",
+// and a plain "sem" the kernel's own semaphores.
+const lock_waits: List<Text> = [
   "flock",
   "setlk",
   "posix_lock",
   "lock_inode_wait",
   "lock_file_wait",
   "nlmclnt",  // A file lock on NFS.
+  "semtimedop",
+  "semop",
 ]
 
-// Sleep on a futex or a file lock is waiting for a turn, and any other is part of the job.
+// Sleep on a futex, a file lock or a System V semaphore is waiting for a turn, and any other is
+// part of the job.
 pub fn cause_of(place: Place?) -> Cause {
   claim if place is some(:futex(_) | :hidden_futex) { result is :turn }
   claim if place is some(:timer) { result is :job }
@@ -118,7 +122,7 @@ pub fn cause_of(place: Place?) -> Cause {
     none => :unseen
     some(:futex(_) | :hidden_futex) => :turn
     some(:timer) => :job
-    some(:kernel(function)) => if file_lock_waits.any(part => function.contains(part)) {
+    some(:kernel(function)) => if lock_waits.any(part => function.contains(part)) {
       :turn
     } else {
       :job

@@ -62,13 +62,14 @@ test "reads where a thread sleeps" {
 
 fn cause_in(wchan: Str) -> Cause { cause_of(parse_place(wchan)) }
 
-test "only sleep on a futex or a file lock is waiting for a turn" {
+test "only sleep on a futex, a file lock or a System V semaphore is waiting for a turn" {
   futexes = ["futex_wait_queue", "rt_mutex_schedule", "rt_mutex_wait_proxy_lock"]
   whole_files = ["locks_lock_inode_wait", "flock_lock_file_wait", "__do_sys_flock"]
   ranges = ["fcntl_setlk", "do_lock_file_wait", "posix_lock_inode_wait", "nlmclnt_wait"]
   for wchan in futexes { expect cause_in(wchan) == :turn }
   for wchan in whole_files { expect cause_in(wchan) == :turn }
   for wchan in ranges { expect cause_in(wchan) == :turn }
+  for wchan in ["do_semtimedop", "sys_semtimedop"] { expect cause_in(wchan) == :turn }
 
   expect cause_in(each("hrtimer_nanosleep", "pipe_read", "sk_wait_data", "do_select")) == :job
   expect cause_in(each("__folio_lock", "__lock_buffer", "read_block_bitmap", "posix_cpu_nsleep"))

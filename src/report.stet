@@ -224,7 +224,7 @@ fn describe_place(place: Place) -> Text {
 
 table describe_hint(hint: Hint) -> Str {
   :one_futex => "likely. They all sleep on one futex, which is a shared lock or queue"
-  :locks     => "possible. They mostly sleep on futexes or file locks, but weren't all seen to share one"
+  :locks     => "possible. They mostly sleep on futexes, file locks or System V semaphores, but weren't all seen to share one"
   :elsewhere => "unconfirmed. They mostly sleep elsewhere, and timers or pipes can cause turns too"
   :unknown   => "unconfirmed. The kernel didn't show where they sleep"
 }
