@@ -13,7 +13,18 @@ pub fn start_process() {
   sim.set_max_delay(0s)
   Fs.write_file("/sys/devices/system/cpu/online", "0-3\n")
   Fs.write_file("/proc/70/status", "Tgid:\t70\n")
+  show_total(0s)
   start_thread(70)
+}
+
+// The whole process's time, which the kernel rounds down to hundredths of a second.
+pub fn total_line(user: Duration, kernel: Duration = 0s, children: Duration = 0s) -> Text {
+  times = "{user / 10ms} {kernel / 10ms} {children / 10ms} {children / 10ms}"
+  "70 (audio) S 1 70 70 0 -1 4194368 95 0 0 0 {times} 20 0 1 0 5120 0 0\n"
+}
+
+pub fn show_total(user: Duration, kernel: Duration = 0s, children: Duration = 0s) {
+  Fs.write_file("/proc/70/stat", total_line(user, kernel, children))
 }
 
 pub fn start_thread(id: Int) {

@@ -2,7 +2,7 @@
 import sim
 import tasks
 import server/scenarios { CommandResult, run_command, start_command, write_file }
-import ./made_up_proc { stat_line }
+import ./made_up_proc { stat_line, total_line }
 
 fn write_status(id: Int, allowed: Str) {
   write_file("/proc/70/task/{id}/status", "Tgid:\t70\nCpus_allowed_list:\t{allowed}\n")
@@ -19,6 +19,7 @@ fn add_thread(id: Int, name: Str, state: Str) {
 fn with_process(scene: fn()) {
   scenarios.run(main, autostart: false, () => {
     write_file("/sys/devices/system/cpu/online", "0-3\n")
+    write_file("/proc/70/stat", total_line(0s))
     add_thread(70, "audio", "S")
     scene()
   })
@@ -33,6 +34,19 @@ test "lists each thread, given the id of any of them" with scenarios {
     expect output.contains(
       "    71  red\u{fffd}[31m  100%   0%    100%     4  -          mostly waiting"
     )
+  })
+}
+
+test "the first line includes threads that were too short-lived to be found" with scenarios {
+  with_process(() => {
+    sim.set_max_delay(0s)
+    command = start_command("70")
+    _ = tasks.sleep(5s)
+    write_file("/proc/70/stat", total_line(19s, 1s))
+    expect command.wait_for_exit(6s) == 0
+    lines = command.stdout().lines()
+    expect lines[0].contains(" used 2.00 processors, ")
+    expect lines[1] == "Of that, 2.00 processors went to threads that started or ended unseen."
   })
 }
 
