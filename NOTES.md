@@ -5,7 +5,6 @@ The rule on sleep goes only by where a thread sleeps, and in these cases that br
 - Should a futex that only one member sleeps on count as part of the job? It doesn't, so eight threads that rest in timed waits of their own are told to keep one, though they're over 5 times as fast. Telling them apart needs the futex's address, and so the right to debug the process.
 
 These follow from how a group is found.
-- Should the first line give the whole process's use? It adds up only the threads that were found, so a program that starts a thread for each 30 ms job can use two or three processors and be shown using 0.1.
 - Should a thread that's queued for a processor count as busy? It does, so with two of four processors taken by other work, a real group can be missed or cut short, and the report doesn't say why.
 
 SPEC.md gives no numbers. These are the readings that were chosen, and the owner may want others.
@@ -28,11 +27,16 @@ SPEC.md gives no numbers. These are the readings that were chosen, and the owner
 7. Watching a program never changes or stops it.
 8. Time that my threads spend waiting on something other than a lock is never taken for time that one thread would save.
 9. Waiting for a futex, a file lock or a System V semaphore never makes a thread seem worth keeping.
+10. The first line never shows less use than the threads in the table had between them.
+11. The kernel's rounding alone is never put down to unseen threads, however short the watch.
 
 ## Other rules
 - A PID may be that of any thread, and the whole process is watched.
 - The watch also ends, with a report, at SIGTERM or when the process ends, which is when its last thread does.
 - A thread that calls `exec` is listed again, under the id that it takes over. That's noticed by a jump in the counters, so up to a second of its past may be counted for the main thread.
+- The process's total is read at each sample. If the process ends, the last reading stands.
+- The kernel rounds that total by up to 20 ms. Unless it's at least that far above the table's sum, the first line gives the table's sum, and nothing is put down to unseen threads.
+- What the process uses while its threads are first being found, which takes about 0.1 s for 2,000, is in the first line but is never put down to unseen threads. The first line's count is of the threads that were found.
 - The last sample is taken as `--for` runs out, however long `--every` is.
 - `--window` has to be at least 10 times `--every`.
 - A thread counts as busy for the pair test only if two reads in a row find it running or ready to run. Only working threads are read between the two, except in the first window.

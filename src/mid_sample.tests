@@ -3,8 +3,9 @@
 import clock { FakeRandom }
 import sockets { FakeSignals }
 import system { At, FakeDisk, FileAccess, OpenFile, OpenMode }
-import ./made_up_proc { record_for, show, start_process, start_thread }
+import ./made_up_proc { record_for, show, show_total, start_process, start_thread }
 import ./recording { Thread, Wait }
+import ./totals
 
 with Fs, Disk, FileInfo, FileControl = FakeDisk.new(), Signals = FakeSignals.new()
 
@@ -20,6 +21,9 @@ type Kernel {
   reads_into_turn: Int? = none,
 
   last_read: MonotonicTime? = none,
+
+  // After this many reads, threads 70 to 73 each gain 10 ms at once, as at a tick of the timer.
+  reads_until_tick: Int = Int.max_value(),
 
   reads_until_exit: Int = Int.max_value(),
   reuses_ids: Bool = false,  // After the exit, other threads are at the same paths.
@@ -51,6 +55,12 @@ Kernel is Disk {
     if @busy_reads_left > 0 and into.starts_with("71 (worker) S") {
       @busy_reads_left -= 1
       into["71 (worker) ".size] = 'R'
+    }
+
+    @reads_until_tick -= 1
+    if @reads_until_tick == 0 {
+      for id in 70..=73 { show(id, "R", 10ms) }
+      show_total(40ms)
     }
 
     @reads_until_exit -= 1
@@ -146,12 +156,27 @@ test "threads that work alike are seen busy alike, whatever their ids and howeve
   }
 }
 
+// These reads cover the whole watch, from before the threads are found.
+test "a tick between any two reads isn't taken for unseen threads" {
+  start_process()
+  for id in 70..=73 {
+    start_thread(id)
+    show(id, "R", 0s)
+  }
+
+  reads = each(1..=50)
+  (recording, _) = with Disk = Kernel { reads_until_tick: reads } { record_for(1ms) }
+  expect totals.unseen(recording) is none
+  if reads == 1 { expect totals.whole(recording) == 40ms }  // No thread had been found yet.
+  if reads == 50 { expect totals.whole(recording) == 0s }
+}
+
 // These reads cover finding the two threads, and several samples.
 test "a process may end at any read, which isn't a failure, even if its ids are used again" {
   start_process()
   start_thread(71)
   show(70, "R", 0s)
-  kernel = Kernel { reads_until_exit: each(1..30), reuses_ids: each(false, true) }
+  kernel = Kernel { reads_until_exit: each(1..36), reuses_ids: each(false, true) }
   (recording, ending) = with Disk = take kernel { record_for(10s) }
   expect ending == :process_ended
   expect recording.length() < 500ms
@@ -162,6 +187,6 @@ test "a process has ended if the kernel answers \"no such process\" for its path
   Fs.stat_path.answer_next(:failed(:other))
 
   // It ends just before its threads are listed, by path.
-  (_, ending) = with Disk = Kernel { reads_until_exit: 1 } { record_for(10s) }
+  (_, ending) = with Disk = Kernel { reads_until_exit: 3 } { record_for(10s) }
   expect ending == :process_ended
 }

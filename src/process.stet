@@ -4,10 +4,11 @@ import ./procfs { Cause, Counters, Place, ProcessorRange, State }
 
 pub type Failure = no_such_process(Int) | unreadable(io.Error) | malformed(Text)
 
-// The open stat file stays tied to the process, even if another one is later given its id.
+// The open stat files stay tied to the process, even if another one is later given its id.
 pub type Process {
   pub readonly id: Int,
-  stat: io.File,
+  stat: io.File,        // The first thread's.
+  whole_stat: io.File,  // This one adds up all of the threads, even those that have ended.
   online: List<ProcessorRange>,
   shows_addresses: Bool,
 }
@@ -31,7 +32,8 @@ pub fn Process.open(id: Int) -> Process {
     online = procfs.parse_processors(io.read("/sys/devices/system/cpu/online"))
       else fail Failure.malformed("the list of online processors")
     stat = io.open("/proc/{leader}/task/{leader}/stat")
-    Process { id: leader, stat, online, shows_addresses: shows_addresses(leader) }
+    whole_stat = io.open("/proc/{leader}/stat")
+    Process { id: leader, stat, whole_stat, online, shows_addresses: shows_addresses(leader) }
   } catch io.Error(e) {
     fail Failure.unreadable(e)
   }
@@ -71,6 +73,17 @@ pub fn Process.has_ended(self) -> Bool {
   state = procfs.parse_state(buffer[..size]) else fail Failure.malformed(@stat.name)
   threads = procfs.parse_thread_count(buffer[..size]) else fail Failure.malformed(@stat.name)
   state is :ended and threads == 1
+}
+
+// Returns how long all of its threads have run since it began, or none once it has gone.
+pub fn Process.time_run(self) -> Duration? {
+  var buffer: [u8; 512] = [0; 512]  // This holds stat well past the times.
+  size = @whole_stat.read_at(0, edit buffer) catch e {
+    expect_owner_gone(e)
+    return none
+  }
+
+  procfs.parse_time_run(buffer[..size]) else fail Failure.malformed(@whole_stat.name)
 }
 
 // This and the functions below return none, or :ended, for a thread that has gone.

@@ -31,9 +31,20 @@ pub fn parse_state(stat: [u8]) -> State? {
 }
 
 // Parses the 20th field of a `stat` file, which counts the threads in its process.
-pub fn parse_thread_count(stat: [u8]) -> Int? {
+pub fn parse_thread_count(stat: [u8]) -> Int? { stat_field(stat, 20) }
+
+// The unit of the times in a `stat` file, whatever the kernel's own timer does.
+pub const clock_tick = 10ms
+
+// Adds up the user and system time in a `stat` file. The children's come after, and are left out.
+pub fn parse_time_run(stat: [u8]) -> Duration? {
+  clock_tick * (try stat_field(stat, 14)) + clock_tick * (try stat_field(stat, 15))
+}
+
+// The fields are numbered from 1, and the name is the second.
+fn stat_field(stat: [u8], number: Size) -> Int? {
   (_, after_name) = stat.cut_last(')')
-  (try (try after_name).words().get(17)).to_int()
+  (try (try after_name).words().get(number - 3)).to_int()
 }
 
 pub fn parse_name(stat: [u8]) -> Text? {

@@ -12,6 +12,12 @@ test "reads how many threads the process has" {
   expect parse_thread_count("70 (audio) Z 1 70") is none
 }
 
+test "reads how long a process has run, without its children" {
+  stat = "70 (a) 1 (b) S 1 70 70 0 -1 4227084 95 0 0 0 300 12 5000 700 20 0 9 0 5120 0 0"
+  expect parse_time_run(stat) == 3120ms
+  expect parse_time_run("70 (audio) Z 1 70") is none
+}
+
 test "a name can't pass for a state" (name: List<u8>) {
   stat = concat(["71 (", name, ") R (x) S 1 71"])
   expect parse_state(stat) == :asleep
@@ -44,6 +50,7 @@ test "no bytes make a parser panic" (bytes: List<u8>) {
   _ = parse_state(bytes)
   _ = parse_name(bytes)
   _ = parse_thread_count(bytes)
+  _ = parse_time_run(bytes)
   _ = parse_counters(bytes)
   _ = parse_processors(bytes)
   _ = parse_affinity(bytes)

@@ -2,7 +2,12 @@
 // window by window, so that a program whose behavior changes isn't judged by its average.
 import ./procfs { Cause, Place }
 
-pub data Recording { windows: List<Window> = [], threads: List<Thread> = [] }
+pub data Recording {
+  windows: List<Window> = [],
+  threads: List<Thread> = [],
+  ran: Duration = 0s,  // What the whole process's count gained, up to its last reading.
+  ran_before_sampling: Duration = 0s,  // The part of that while its threads were first being found.
+}
 
 pub data Window { length: Duration, samples: Size }
 

@@ -8,6 +8,7 @@ import ./recording { Recording, processors }
 import ./sampler { Ending }
 import ./sleeps { Hint }
 import ./standing
+import ./totals
 import ./usage { Usage }
 
 const listed_places = 3
@@ -64,14 +65,18 @@ fn may_hide_slow_turns(recording: Recording, found: Analysis) -> Bool {
 fn needs_more_time(verdict: Verdict) -> Bool { verdict is :too_few_observations | :may_be_chance }
 
 fn summary(process_id: Int, recording: Recording, ending: Ending) -> Text {
-  var ran = 0s
-  for thread in recording.threads { ran += thread.ran() }
   length = recording.length()
+  used = processors(totals.whole(recording), length)
   threads = recording.threads.size.with_noun("thread", "threads")
   samples = recording.samples().with_noun("sample", "samples")
 
-  "Watched process {process_id} for {seconds(length)}{why_it_ended(ending)}: "
-    + "{threads} used {processors(ran, length).to_fixed(2)} processors, in {samples}.\n"
+  var text = "Watched process {process_id} for {seconds(length)}{why_it_ended(ending)}: "
+    + "{threads} used {used.to_fixed(2)} processors, in {samples}.\n"
+  if totals.unseen(recording) is some(unseen) {
+    text += "Of that, {processors(unseen, length).to_fixed(2)} processors went to threads that started or ended unseen.\n"
+  }
+
+  text
 }
 
 table why_it_ended(ending: Ending) -> Str {

@@ -40,6 +40,25 @@ test "the whole report" {
     """
 }
 
+// One thread runs throughout a watch of 10 s, and the whole process runs for `ran`.
+fn summary_with_total(ran: Duration) -> Text {
+  summary(100, Recording { ..made_up.record(1, 20, (_, _) => true), ran }, :finished)
+}
+
+test "says what went to unseen threads, from a tenth of a processor up" {
+  expect summary_with_total(10.99s)
+    == "Watched process 100 for 10.0 s: 1 thread used 1.10 processors, in 5,000 samples.\n"
+  expect summary_with_total(11s) == """
+    Watched process 100 for 10.0 s: 1 thread used 1.10 processors, in 5,000 samples.
+    Of that, 0.10 processors went to threads that started or ended unseen.
+
+    """
+}
+
+test "the first line gives no less than the table, though the process's count is behind" {
+  expect summary_with_total(each(0s, 9.9s)).contains(" used 1.00 processors, ")
+}
+
 test "lists the pairs if it's asked to" {
   text = write(100, mixed_program(), :finished, true)
   expect text.count("1 in 1,000,000,000  rivals\n") == 3

@@ -34,6 +34,7 @@ type Sampler {
   watched: List<Watched> = [],
   recording: Recording,
   total_samples: Size = 0,
+  ran_before_watch: Duration,
 
   // When the last window's final sample was taken. The counters keep running while the threads are
   // listed again, so that time has to belong to the next window.
@@ -46,15 +47,20 @@ type Sampler {
 pub fn record(process: Process, schedule: Schedule, signals: SignalQueue) -> (Recording, Ending) {
   start = Clock.monotonic()
   deadline = start + schedule.length
+  ran_before_watch = process.time_run() else return (Recording {}, :process_ended)
   var sampler = Sampler {
     process,
     recording: Recording {},
+    ran_before_watch,
     window_start: start,
     counters_read: start,
   }
 
+  sampler.find_new_threads()
+  sampler.read_total()
+  sampler.recording.ran_before_sampling = sampler.recording.ran
+
   loop {
-    sampler.find_new_threads()
     if sampler.watched.is_empty() and process.has_ended() {
       return (sampler.recording, :process_ended)
     }
@@ -62,7 +68,17 @@ pub fn record(process: Process, schedule: Schedule, signals: SignalQueue) -> (Re
     is_interrupted = sampler.record_window(schedule, deadline, signals)
     if is_interrupted { return (sampler.recording, :interrupted) }
     if sampler.window_start >= deadline { return (sampler.recording, :finished) }
+    sampler.find_new_threads()
   }
+}
+
+// This is called after the threads' first counters are read, and before their last. So all that the
+// total gains in between is in their counters too, unless it went to a thread that wasn't watched.
+fn Sampler.read_total(edit self) {
+  total = @process.time_run() else return
+
+  // Older kernels show a total of 0 for a process that's just being reaped.
+  @recording.ran = max(@recording.ran, total - @ran_before_watch)
 }
 
 fn Sampler.find_new_threads(edit self) {
@@ -138,6 +154,7 @@ fn Sampler.take_sample(edit self, sample: Size) {
     if thread.state is :busy { thread.busy.push(sample) } else { thread.fleeting.push(sample) }
   }
 
+  @read_total()
   last_read = replace(edit @counters_read, Clock.monotonic())
   for edit thread in @watched {
     if thread.state is :ended { continue }

@@ -3,7 +3,9 @@ import clock { FakeRandom }
 import sim
 import sockets { FakeSignals }
 import system { FakeDisk }
-import ./made_up_proc { allow, record_for, show, start_process, start_thread, stat_line }
+import ./made_up_proc {
+  allow, record_for, show, show_total, start_process, start_thread, stat_line,
+}
 import ./recording { Wait }
 import ./standing { Standing }
 
@@ -85,6 +87,21 @@ test "the watch ends when the process does" {
 
   expect ending == :process_ended
   expect 700ms <= recording.length() < 750ms
+}
+
+test "if the process ends, its total is the last one that was read" {
+  start_process()
+  show_total(9s)
+  is_reaped = each(false, true)
+  recording = record_during(10s, () => {
+    wait(200ms)
+    show_total(9s + 300ms)
+    wait(100ms)
+    show(70, "Z", 0s)
+    if is_reaped { show_total(0s) }
+  })
+
+  expect recording.ran == 300ms
 }
 
 type StageMs = Int where 1 <= it <= 300

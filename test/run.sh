@@ -8,6 +8,15 @@ test_folder=$(dirname "$0")
 
 watch 3s free 2 5000 5000
 expect 1 '^No group'
+expect 0 'unseen'
+
+# The kernel's rounding is a large share of so short a watch.
+watch 50ms free 2 5000 0
+expect 0 'unseen'
+
+watch 2s children 2 30000 0
+expect 1 ' used 0\.0[0-9] processors'
+expect 0 'unseen'
 
 watch 4s phases 3 1000 2000
 expect 1 '^No group'
@@ -22,6 +31,7 @@ expect "$crowd" 'worker .* mostly waiting for a processor'
 # Threads that end while they're being read aren't an error.
 watch 3s churn 3 100 0
 expect 1 '^Watched process [0-9]+ for 3\.[0-9] s: '
+expect 1 '^Of that, .* went to threads that started or ended unseen'
 
 # Nor has the process ended, though a listing finds no thread that's still alive.
 watch 2s relay 1 300 0
@@ -30,6 +40,7 @@ expect 1 '^Watched process [0-9]+ for 2\.[0-9] s: '
 # However long it takes to list the threads, none can run for more than all of the time.
 watch 3s one-busy 2000 1000 0
 expect 1 ': 2,001 threads used (0\.[0-9]+|1\.0[0-2]) processors'
+expect 0 'unseen'
 
 sleep 1 &
 "$PROGRAM" $! > out

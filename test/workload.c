@@ -16,7 +16,8 @@
 //   one-busy   the first is free, and the rest sleep for good
 //   free       they share nothing
 //   phases     each works alone for 400 ms, while the others keep waking to check the time
-//   churn      each keeps starting threads that end at once
+//   churn      each keeps starting a thread that works once, and waiting for it to end
+//   children   like churn, but with child processes
 //   relay      each works once, starts the next and ends, and the main thread has ended too
 #define _GNU_SOURCE
 #include <fcntl.h>
@@ -27,6 +28,7 @@
 #include <string.h>
 #include <sys/file.h>
 #include <sys/sem.h>
+#include <sys/wait.h>
 #include <time.h>
 #include <unistd.h>
 
@@ -98,6 +100,12 @@ static void *worker(void *argument) {
     } else if (is("churn")) {
       pthread_t child;
       if (pthread_create(&child, NULL, brief, (void *)work) == 0) pthread_join(child, NULL);
+    } else if (is("children")) {
+      if (fork() == 0) {
+        compute(work);
+        _exit(0);
+      }
+      wait(NULL);
     } else if (is("file-lock")) {
       flock(file, LOCK_EX);
       compute(work);
