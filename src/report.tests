@@ -117,6 +117,22 @@ test "threads behind one lock are found as a group, or else I'm told to watch fo
   expect text.contains("Group 1: {threads} threads ") != text.contains(" --for")
 }
 
+const queue_warning = "waiting for a processor may have hidden turns"
+
+// One thread is busy for `ran` of a watch of 10 s, and the kernel counts it as queued for `queued`.
+fn report_on_queued(ran: Duration, queued: Duration) -> Text {
+  var recording = made_up.record(1, 20, (_, sample) => sample < ran / made_up.gap)
+  recording.threads[0].activity[0].waited = queued
+  write(100, recording, :finished, false)
+}
+
+test "warns of hidden turns if a thread was queued for a tenth of its run, and 1% of the watch" {
+  expect report_on_queued(2s, 200ms).count(queue_warning) == 1
+  expect report_on_queued(2s, each(190ms, 199_999us)).count(queue_warning) == 0
+  expect report_on_queued(500ms, 100ms).count(queue_warning) == 1
+  expect report_on_queued(500ms, each(90ms, 99_999us)).count(queue_warning) == 0
+}
+
 test "gives no advice about two pools that follow each other, if both were found" {
   var rng = random.new(1)
   holders = made_up.holders(edit rng, 2, 1, 8)
