@@ -4,9 +4,6 @@
 The rule on sleep goes only by where a thread sleeps, and in these cases that breaks rule 8 or 9 below.
 - Should a futex that only one member sleeps on count as part of the job? It doesn't, so eight threads that rest in timed waits of their own are told to keep one, though they're over 5 times as fast. Telling them apart needs the futex's address, and so the right to debug the process.
 
-These follow from how a group is found.
-- Should a thread that's queued for a processor count as busy? It does, so with two of four processors taken by other work, a real group can be missed or cut short, and the report doesn't say why.
-
 SPEC.md gives no numbers. These are the readings that were chosen, and the owner may want others.
 - How much is "far less often than chance"? At most half as often.
 - How many are "enough observations"? Enough that chance predicts 10 samples with both threads busy.
@@ -29,6 +26,7 @@ SPEC.md gives no numbers. These are the readings that were chosen, and the owner
 9. Waiting for a futex, a file lock or a System V semaphore never makes a thread seem worth keeping.
 10. The first line never shows less use than the threads in the table had between them.
 11. The kernel's rounding alone is never put down to unseen threads, however short the watch.
+12. A warning never changes who's in a group, its speed or the number to keep.
 
 ## Other rules
 - A PID may be that of any thread, and the whole process is watched.
@@ -52,6 +50,7 @@ SPEC.md gives no numbers. These are the readings that were chosen, and the owner
 - The report names the gain from overlapping waits whenever it rounds to 0.01 or more.
 - Time that a thread spends in the kernel, handing a lock over, counts as work.
 - The report suggests a longer `--for` if a pair was seen too little to judge, or if the threads that were seldom busy used a tenth of a processor between them. Otherwise it suggests a longer `--window` if a thread in no group was taken to be in a separate phase from another.
+- The warning that waiting for a processor may have hidden turns comes once, after any such advice. It goes by the unrounded figures behind RAN and QUEUED.
 - `--pairs` leaves out pairs in separate phases, and threads that were set aside.
 - Each thread takes two open files. If the system's limit is too low for that, the watch fails and says so.
 - A sample takes a few microseconds for each thread, and a few more for each that has just fallen asleep, so a process with thousands gets fewer samples than `--every` asks for.

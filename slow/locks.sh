@@ -22,8 +22,20 @@ watch 10s lock 4 5000 500
 expect 4 'worker .* group 1$'
 expect 1 'they run 1\.(0[7-9]|1[0-5]) times'
 
+# Waiters that have been woken are queued for so much of these turns that the group may be missed.
+expect_group_or_warning() {
+  if grep -q '^Group 1: 8 threads' out; then
+    expect 8 'worker .* group 1$'
+  else
+    expect 1 'waiting for a processor may have hidden turns'
+  fi
+}
+
 watch 30s lock 8 20 10
-expect 8 'worker .* group 1$'
+expect_group_or_warning
+
+watch 10s crowded 10 2000 100
+expect_group_or_warning
 
 # A fifth as much work again is done outside the lock, which is worth a second thread.
 watch 10s part 3 2000 400

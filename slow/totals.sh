@@ -16,4 +16,4 @@ expect 1 '^No group'
 watch 10s free 2 5000 0
 expect 1 ' used (1\.9.|2\.0.|2\.10) processors'
 expect 1 '^No group'
-expect 0 'unseen'
+expect 0 'unseen|hidden turns'

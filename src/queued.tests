@@ -29,8 +29,13 @@ fn record_lock(threads: Size, queued: Size) -> Recording {
 
 test "a lock whose waiters are queued is found whole, or else I'm told what may have hidden it" {
   threads = each(2, 3, 5, 8)
-  text = report.write(100, record_lock(threads, each(0..=10)), :finished, false)
-  expect text.contains("Group 1: {threads} threads ") != text.contains(warning)
+  queued = each(0..=10)
+  text = report.write(100, record_lock(threads, queued), :finished, false)
+
+  // With less than a tenth of a turn queued, on average, it's only missed if the turns are too
+  // slow.
+  reason = if queued >= 2 { warning } else { "a longer --window" }
+  expect text.contains("Group 1: {threads} threads ") != text.contains(reason)
 }
 
 type Role = free | confined | seldom_busy

@@ -40,6 +40,13 @@ pub fn write(process_id: Int, recording: Recording, ending: Ending, shows_pairs:
     )
   }
 
+  if may_hide_turns_by_queuing(recording, found) {
+    sections.push(
+      "Some threads were often queued, so waiting for a processor may have hidden turns,\n"
+        + "as on a busy machine or with very short turns.\n"
+    )
+  }
+
   sections.join("\n")
 }
 
@@ -59,6 +66,18 @@ fn may_hide_slow_turns(recording: Recording, found: Analysis) -> Bool {
   candidates.any(a => {
     not found.groups.any(group => group.members.has(a))
       and candidates.any(b => a != b and analysis.pair_of(found.pairs, a, b) is none)
+  })
+}
+
+// A queued thread counts as busy, so a waiter that has been woken seems to overlap with the holder.
+fn may_hide_turns_by_queuing(recording: Recording, found: Analysis) -> Bool {
+  length = recording.length()
+  analysis.find_candidates(recording).any(index => {
+    thread = recording.threads[index]
+    queued = standing.time_queued(recording, thread)
+    queued * 10 >= thread.ran()
+      and queued * 100 >= length
+      and not found.groups.any(group => group.members.has(index))
   })
 }
 

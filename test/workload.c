@@ -12,6 +12,7 @@
 //   pause      like lock, but they all sleep from 3.8 s to 6.8 s after the start
 //   doze       like pause, but from 3.8 s to 5.3 s, and they keep waking to check the time
 //   part       like lock, but they compute for REST_US outside the mutex, and never sleep
+//   crowded    like lock, but the last two compute all the time, and share nothing
 //   pinned     like lock, on one processor
 //   one-busy   the first is free, and the rest sleep for good
 //   free       they share nothing
@@ -88,6 +89,7 @@ static void *worker(void *argument) {
   int file = is("file-lock") || is("range-lock") ? open("lock", O_RDWR | O_CREAT, 0600) : -1;
   pthread_setname_np(pthread_self(), "worker");
   while (is("one-busy") && number > 0) pause();
+  while (is("crowded") && number >= threads - 2) compute(work_us);
   for (;;) {
     long work = work_us / 2 + rand_r(&seed) % (work_us + 1);
     long rest = rest_us / 2 + rand_r(&seed) % (rest_us + 1);
