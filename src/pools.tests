@@ -53,12 +53,29 @@ test "threads behind a System V semaphore aren't all kept" {
   expect outcome.speed() < 1.1
   expect outcome.keep() == 1.0
   expect outcome.report.contains("Lock:      possible.")
+  expect not outcome.report.contains(futex_line)
 }
 
 test "a rest outside a System V semaphore counts" {
   outcome = watch_eight(Pool { hold: 2ms, rest: 6ms, lock_wchan: "__do_semtimedop" })
   expect 3.3 <= outcome.speed() <= 4.7
   expect 4.0 <= outcome.keep() <= 5.0
+}
+
+const futex_line = "this takes futex sleep for waiting for a turn"
+
+test "threads that rest in timed waits are told what keeping one of them assumes" {
+  outcome = watch_eight(Pool { hold: 2ms, rest: 10ms, rest_wchan: "futex_do_wait" })
+  expect 5.8 <= outcome.true_speed <= 6.0
+  expect outcome.speed() < 1.1
+  expect outcome.keep() == 1.0
+  expect outcome.report.count(futex_line) == 1
+}
+
+test "nothing is said of futex sleep if all of the threads are kept" {
+  outcome = watch(Pool { threads: 2, hold: 2ms, rest: 1ms }, 10s)
+  expect outcome.report.contains("Keep:      2 of 2 threads.")
+  expect not outcome.report.contains(futex_line)
 }
 
 test "waiting for an answer on a socket counts" {
