@@ -156,3 +156,17 @@ test "the speed is within a tenth of the jobs that any pool really finishes" (dr
   expect low <= outcome.speed() <= high
   expect low - 0.1 <= outcome.keep() <= high + 0.9
 }
+
+test "I'm never told to drop a thread that's worth keeping without being told what that assumes" {
+  set_time_limit(120s)
+  pool = Pool {
+    threads: 4,
+    hold: 2ms,
+    rest: each(2ms, 5ms),
+    lock_wchan: each(Lock.mutex, Lock.whole_file, Lock.semaphore).wchan,
+    rest_wchan: each("hrtimer_nanosleep", "futex_do_wait", "futex_wait_multiple"),
+  }
+
+  outcome = watch(pool, 4s)
+  expect outcome.keep() >= 0.9 * outcome.true_speed - 0.1 or outcome.report.contains(futex_line)
+}

@@ -215,3 +215,43 @@ test "gives the gain from the waits that were seen, though others weren't" {
 
     """
 }
+
+table Sleep | place: Place             | is_futex: Bool {
+  futex     | :futex(0x4040)           | true
+  hidden    | :hidden_futex            | true
+  timer     | :timer                   | false
+  pipe      | :kernel("pipe_read")     | false
+  file_lock | :kernel("fcntl_setlk")   | false
+  semaphore | :kernel("do_semtimedop") | false
+}
+
+type Number = Int where 0 <= it <= 4
+
+// Threads 0 and 1 share one lock, 2 and 3 another, and 4 sleeps. The first two may both be worth
+// keeping. Each look is of a thread and where it slept.
+test "a group has the line on futex sleep just if it was found there and isn't all kept" (
+  looks: List<(Number, Sleep)>,
+  keeps_both: Bool,
+) {
+  var rng = random.new(1)
+  first = made_up.holders(edit rng, 2, 1, 4)
+  second = made_up.holders(edit rng, 2, 1, 4)
+  var recording = made_up.record(
+    5,
+    4,
+    (thread, sample) => first[sample] == thread or second[sample] + 2 == thread,
+  )
+  if keeps_both {
+    recording.threads[0].waits = [Wait { start: 0, end: 500, cause: :job }]
+  }
+
+  for (thread, sleep) in looks { recording.threads[thread].sleeps.increment(sleep.place) }
+
+  sections = write(100, recording, :finished, false).split_text("\n\n").list()
+  for group, ids in ["(100 101)", "(102 103)"] {
+    section = sections.first_where(each => each.contains(ids)) else panic("{sections}")
+    was_on_futex = looks.any(((thread, sleep)) => thread / 2 == group and sleep.is_futex)
+    is_all_kept = keeps_both and group == 0
+    expect section.count("futex sleep") == if was_on_futex and not is_all_kept { 1 } else { 0 }
+  }
+}
