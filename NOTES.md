@@ -1,9 +1,6 @@
 # Notes
 
 ## Open questions
-The rule on sleep goes only by where a thread sleeps, and in these cases that breaks rule 8 or 9 below.
-- Should a futex that only one member sleeps on count as part of the job? It doesn't, so eight threads that rest in timed waits of their own are told to keep one, though they're over 5 times as fast. Telling them apart needs the futex's address, and so the right to debug the process.
-
 SPEC.md gives no numbers. These are the readings that were chosen, and the owner may want others.
 - How much is "far less often than chance"? At most half as often.
 - How many are "enough observations"? Enough that chance predicts 10 samples with both threads busy.
@@ -28,6 +25,8 @@ SPEC.md gives no numbers. These are the readings that were chosen, and the owner
 11. The kernel's rounding alone is never put down to unseen threads, however short the watch.
 12. A warning never changes who's in a group, its speed or the number to keep.
 
+Rules 8 and 9 go by the rule on sleep: all sleep on a futex, a file lock or a System V semaphore is waiting for a turn, even if it's really a rest, and any other sleep is part of the job.
+
 ## Other rules
 - A PID may be that of any thread, and the whole process is watched.
 - The watch also ends, with a report, at SIGTERM or when the process ends, which is when its last thread does.
@@ -47,6 +46,7 @@ SPEC.md gives no numbers. These are the readings that were chosen, and the owner
 - Where threads sleep is only evidence, and never decides who's in a group. A lock is "likely" if every member slept on one futex, which had at least a quarter of the looks. Otherwise it's "possible" if at least half of the looks found a futex, a file lock or a System V semaphore.
 - A sleep is hidden until the kernel shows where it is. It's asked again after 2, 4, 8 and so on of the sleep's samples.
 - A mutex that inherits priority is a futex, and both `flock` and `fcntl` locks are file locks.
+- One look that finds a member on a futex is enough for the "Assumed:" line, even if that futex isn't among the three places that are listed.
 - The report names the gain from overlapping waits whenever it rounds to 0.01 or more.
 - Time that a thread spends in the kernel, handing a lock over, counts as work.
 - The report suggests a longer `--for` if a pair was seen too little to judge, or if the threads that were seldom busy used a tenth of a processor between them. Otherwise it suggests a longer `--window` if a thread in no group was taken to be in a separate phase from another.

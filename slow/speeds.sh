@@ -30,7 +30,7 @@ for kind in lock file-lock range-lock semaphore inherit pause doze; do
   watch 10s "$kind" 8 5000 100
   expect_speed 1 1.09 1
   case $kind in
-    file-lock | range-lock | semaphore) expect 1 'Lock: +possible' ;;
+    file-lock | range-lock | semaphore) expect 1 'Lock: +possible'; expect 0 'futex sleep' ;;
     inherit) expect 1 'Lock: +likely' ;;
   esac
 done
@@ -39,6 +39,15 @@ for kind in file-lock semaphore; do
   watch 10s "$kind" 8 2000 6000
   expect_speed 3.3 4.7 '[45]'
 done
+
+# These are really 5.9 times as fast as one thread, but their rests can't be told from lock waits.
+watch 10s timed 8 2000 10000
+expect_speed 1 1.09 1
+expect 1 'this takes futex sleep for waiting for a turn'
+
+watch 10s lock 2 2000 1000
+expect 1 'Keep: +2 of 2 threads'
+expect 0 'futex sleep'
 
 watch_command 10s python3 "$test_folder/../slow/gil.py"
 expect_speed 5 8 '[5-8]'

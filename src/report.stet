@@ -185,6 +185,18 @@ fn describe_group(recording: Recording, pairs: Pairs, group: Group, number: Int)
     + "{percent(steady_share)} of their {seconds(used.length)} together.\n"
     + describe_sleeps(recording, group.members)
     + describe_speed(used, group.members.size)
+    + describe_assumption(recording, group)
+}
+
+// A rest on a futex can't be told from a wait at a fair lock, which gives each waiter its own too.
+fn describe_assumption(recording: Recording, group: Group) -> Text {
+  threads = group.members.size
+  was_on_futex =
+    sleeps.by_place(recording, group.members).any(tally => tally.place is :futex(_) | :hidden_futex)
+  if not was_on_futex or group.usage.threads_worth_keeping(threads) == threads { return "" }
+
+  "  Assumed:   this takes futex sleep for waiting for a turn, "
+    + "and more may be worth keeping if they also rest there, as in timed waits.\n"
 }
 
 fn describe_speed(used: Usage, threads: Size) -> Text {

@@ -36,6 +36,7 @@ test "the whole report" {
       Lock:      likely. They all sleep on one futex, which is a shared lock or queue.
       Parallel:  about 0% of their work, so they run 1.00 times as fast as one thread.
       Keep:      1 of 3 threads.
+      Assumed:   this takes futex sleep for waiting for a turn, and more may be worth keeping if they also rest there, as in timed waits.
 
     """
 }

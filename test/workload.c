@@ -9,6 +9,7 @@
 //   range-lock like file-lock, but through fcntl
 //   semaphore  like lock, but it's a System V semaphore
 //   inherit    like lock, but the mutex inherits priority, so its waiters sleep elsewhere
+//   timed      like lock, but each rests in a timed wait on a condition variable of its own
 //   pause      like lock, but they all sleep from 3.8 s to 6.8 s after the start
 //   doze       like pause, but from 3.8 s to 5.3 s, and they keep waking to check the time
 //   part       like lock, but they compute for REST_US outside the mutex, and never sleep
@@ -69,6 +70,15 @@ static void remove_semaphore_and_exit(int unused) {
   _exit(0);
 }
 
+static void rest_in_timed_wait(long us) {
+  pthread_mutex_t mutex = PTHREAD_MUTEX_INITIALIZER;
+  pthread_cond_t never = PTHREAD_COND_INITIALIZER;
+  long end = micros(CLOCK_REALTIME) + us;
+  pthread_mutex_lock(&mutex);
+  pthread_cond_timedwait(&never, &mutex, &(struct timespec){end / 1000000, end % 1000000 * 1000});
+  pthread_mutex_unlock(&mutex);
+}
+
 static void *brief(void *us) {
   compute((long)us);
   return NULL;
@@ -126,6 +136,7 @@ static void *worker(void *argument) {
       pthread_mutex_unlock(lock);
     }
     if (is("part")) compute(rest);
+    else if (is("timed")) rest_in_timed_wait(rest);
     else if (rest > 0) usleep(rest);
   }
 }
