@@ -1,15 +1,8 @@
 # Notes
 
 ## Open questions
-SPEC.md gives no numbers. These are the readings that were chosen, and the owner may want others.
-- How much is "far less often than chance"? At most half as often.
-- How many are "enough observations"? Enough that chance predicts 10 samples with both threads busy.
-- How near is "near one processor"? From 0.7 to 1.4.
-- When does a turn become a "phase"? When two threads don't swap back and forth within half a second.
-- Is a thread that's pinned to a processor of its own "confined"? Yes, so it's never blamed, even if it does share a lock.
-- Should a lock that one thread never lets go of be reported? No, since its pairs have no observations. The table still shows where the others sleep.
-- When has a whole group "stopped work"? In any sample with no member busy, however brief the gap. Its sleep also isn't counted in a window in which it used under a tenth of a processor, since it's then only waking to look for work.
-- How much sleep has to be hidden before the figures are "at least"? Over a tenth of the group's sleep while at work. Hidden sleep never adds to the speed.
+- Should a group on a System V semaphore get a line like the one on futex sleep? It doesn't, though threads that rest in timed waits on a semaphore are also told to keep too few.
+- Should threads that mostly wait for a processor set off the warning about hidden turns? They don't, since they're set aside. So if a busy machine starves all of a lock's threads, there's "No group", and only the table says why.
 
 ## Rules that must always hold
 1. A thread that's confined to one processor is never blamed on a lock.
@@ -28,6 +21,14 @@ SPEC.md gives no numbers. These are the readings that were chosen, and the owner
 Rules 8 and 9 go by the rule on sleep: all sleep on a futex, a file lock or a System V semaphore is waiting for a turn, even if it's really a rest, and any other sleep is part of the job.
 
 ## Other rules
+- "Far less often than chance" is at most half as often.
+- A pair has "enough observations" if chance predicts 10 samples with both threads busy.
+- "Near one processor" is from 0.7 to 1.4.
+- Turns become "phases" when two threads don't swap back and forth within a window, which is half a second unless `--window` is given.
+- A thread that's pinned to a processor of its own is "confined", so it's never blamed, even if it does share a lock.
+- A lock that one thread never lets go of isn't reported, since its pairs have no observations. The table still shows where the others sleep.
+- A whole group has "stopped work" in any sample with no member busy, however brief the gap. Its sleep also isn't counted in a window in which it used under a tenth of a processor, since it's then only waking to look for work.
+- The figures are "at least" if over a tenth of the group's sleep while at work was hidden. Hidden sleep never adds to the speed.
 - A PID may be that of any thread, and the whole process is watched.
 - The watch also ends, with a report, at SIGTERM or when the process ends, which is when its last thread does.
 - A thread that calls `exec` is listed again, under the id that it takes over. That's noticed by a jump in the counters, so up to a second of its past may be counted for the main thread.
