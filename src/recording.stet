@@ -33,6 +33,8 @@ pub data Activity {
 }
 
 pub fn Recording.length(self) -> Duration {
+  claim result == @windows.sum(window => window.length)
+
   var total = 0s
   for window in @windows { total += window.length }
   total
