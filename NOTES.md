@@ -1,8 +1,7 @@
 # Notes
 
 ## Open questions
-- Should a group on a System V semaphore get a line like the one on futex sleep? It doesn't, though threads that rest in timed waits on a semaphore are also told to keep too few.
-- Should threads that mostly wait for a processor set off the warning about hidden turns? They don't, since they're set aside. So if a busy machine starves all of a lock's threads, there's "No group", and only the table says why.
+- Should anything more be done about other sleeps that are a plain futex wait for the value 2? They count as waiting for a mutex, since the call is the same. So with musl, whose condition variables wait that way, an idle pool would be listed as stuck mutexes with one waiter each, which rule 15 is meant to prevent. With glibc an idle pool isn't listed.
 
 ## Rules that must always hold
 1. A thread that's confined to one processor is never blamed on a lock.
@@ -17,8 +16,13 @@
 10. The first line never shows less use than the threads in the table had between them.
 11. The kernel's rounding alone is never put down to unseen threads, however short the watch.
 12. A warning never changes who's in a group, its speed or the number to keep.
+13. A thread that's confined to one processor, or mostly waiting for one, is never named as a waiter and adds to no mutex's figures.
+14. K threads are called spare only if at least K were waiting at once in nine tenths of the samples in use. A mutex's waiters are never all called spare.
+15. No other kind of sleep counts as waiting for a mutex, so an idle pool is never blamed.
 
 Rules 8 and 9 go by the rule on sleep: all sleep on a futex, a file lock or a System V semaphore is waiting for a turn, even if it's really a rest, and any other sleep is part of the job.
+
+Rules 13 to 15 go by the rule on mutexes: a thread waits for one when it's asleep in a plain futex wait for the value 2, or on a futex lock that inherits priority.
 
 ## Other rules
 - "Far less often than chance" is at most half as often.
@@ -26,7 +30,7 @@ Rules 8 and 9 go by the rule on sleep: all sleep on a futex, a file lock or a Sy
 - "Near one processor" is from 0.7 to 1.4.
 - Turns become "phases" when two threads don't swap back and forth within a window, which is half a second unless `--window` is given.
 - A thread that's pinned to a processor of its own is "confined", so it's never blamed, even if it does share a lock.
-- A lock that one thread never lets go of isn't reported, since its pairs have no observations. The table still shows where the others sleep.
+- A lock that one thread never lets go of makes no group, since its pairs have no observations. If it's a mutex, it's still listed.
 - A whole group has "stopped work" in any sample with no member busy, however brief the gap. Its sleep also isn't counted in a window in which it used under a tenth of a processor, since it's then only waking to look for work.
 - The figures are "at least" if over a tenth of the group's sleep while at work was hidden. Hidden sleep never adds to the speed.
 - A PID may be that of any thread, and the whole process is watched.
@@ -38,7 +42,7 @@ Rules 8 and 9 go by the rule on sleep: all sleep on a futex, a file lock or a Sy
 - The last sample is taken as `--for` runs out, however long `--every` is.
 - `--window` has to be at least 10 times `--every`.
 - A thread counts as busy for the pair test only if two reads in a row find it running or ready to run. Only working threads are read between the two, except in the first window.
-- A thread is confined if it was ever seen to be allowed just one online processor. That's checked when it's found, at the end of each window in which it worked, and once in every 10 of its busy samples, so a briefer pinning may be missed. A CPU quota isn't confinement, but time lost to one counts as waiting.
+- A thread is confined if it was ever seen to be allowed just one online processor. That's checked when it's found, at the end of each window in which it worked, once in every 10 of its busy samples, and at the end of the watch if it's then waiting for a mutex, so a briefer pinning may be missed. A CPU quota isn't confinement, but time lost to one counts as waiting.
 - A thread is "seldom busy" if it was busy in fewer than 10 samples, or if it mostly waited but for under 1% of the watch.
 - A window can be compared if the two threads took four turns in it, each with an eighth of the samples that its thread had to itself, or if they overlapped as much as chance predicts. Otherwise, if both were busy in it, it has a change of phase.
 - A pair is in separate phases unless it has more windows that can be compared than windows with a change of phase.
@@ -47,11 +51,17 @@ Rules 8 and 9 go by the rule on sleep: all sleep on a futex, a file lock or a Sy
 - Where threads sleep is only evidence, and never decides who's in a group. A lock is "likely" if every member slept on one futex, which had at least a quarter of the looks. Otherwise it's "possible" if at least half of the looks found a futex, a file lock or a System V semaphore.
 - A sleep is hidden until the kernel shows where it is. It's asked again after 2, 4, 8 and so on of the sleep's samples.
 - A mutex that inherits priority is a futex, and both `flock` and `fcntl` locks are file locks.
-- One look that finds a member on a futex is enough for the "Assumed:" line, even if that futex isn't among the three places that are listed.
+- One look that finds a member on a futex is enough for the "Assumed:" line, even if that futex isn't among the three places that are listed. A System V semaphore gets no such line.
 - The report names the gain from overlapping waits whenever it rounds to 0.01 or more.
 - Time that a thread spends in the kernel, handing a lock over, counts as work.
 - The report suggests a longer `--for` if a pair was seen too little to judge, or if the threads that were seldom busy used a tenth of a processor between them. Otherwise it suggests a longer `--window` if a thread in no group was taken to be in a separate phase from another.
-- The warning that waiting for a processor may have hidden turns comes once, after any such advice. It goes by the unrounded figures behind RAN and QUEUED.
+- The warning that waiting for a processor may have hidden turns comes once, after any such advice. It goes by the unrounded figures behind RAN and QUEUED. A thread that's "mostly waiting for a processor" sets it off, and one that's confined or seldom busy doesn't.
+- A mutex is listed if it was waited for in at least a tenth of all samples, and in at least 50. The highest average number waiting comes first, and then the lower address.
+- A listed mutex is called stuck, or else names the group that has all of its waiters, or else says how many are spare.
+- A wait for a mutex counts from the sample in which the kernel shows it. A waiter that spins in the kernel isn't asleep.
+- A waiter that's busy at only the first of a sample's two reads still puts its mutex in use.
+- A waiter "ran" in the last second if a sample in it found the thread busy, ended or with more running time, or if it was found in that second, after the watch began. So a hung process that's killed during the watch isn't called stuck.
+- Once the kernel has refused to show what a live thread waits for, it isn't asked again. Mutexes that were seen before that are still listed. If no thread sleeps, nothing is refused.
 - `--pairs` leaves out pairs in separate phases, and threads that were set aside.
 - Each thread takes two open files. If the system's limit is too low for that, the watch fails and says so.
 - A sample takes a few microseconds for each thread, and a few more for each that has just fallen asleep, so a process with thousands gets fewer samples than `--every` asks for.
