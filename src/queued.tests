@@ -47,7 +47,7 @@ data Drawn { role: Role, twentieths: Twentieths, queued: Percent }
 type Others = List<Drawn> where it.size <= 4
 
 // Threads 0 and 1 share a lock, and the rest are drawn.
-test "the warning comes once, for threads that were compared and left out, and changes no group" (
+test "the warning comes once, for queued threads that are in no group, and changes no group" (
   others: Others,
   members_queued: Bool,
 ) {
@@ -69,12 +69,23 @@ test "the warning comes once, for threads that were compared and left out, and c
   if members_queued { recording.threads[0].activity[0].waited = 500ms }
 
   is_due = others.any(other => {
-    other.role is :free and 10 <= other.queued <= 100 and other.twentieths * other.queued >= 20
+    other.role is :free and other.queued >= 10 and other.twentieths * other.queued >= 20
   })
 
   text = report.write(100, recording, :finished, false)
   expect text.count(warning) == if is_due { 1 } else { 0 }
   expect analysis.analyze(recording).groups == analysis.analyze(calm).groups
+}
+
+test "sixteen threads that mostly wait for a processor get the warning, once" {
+  var recording = made_up.record(16, 4, (_, _) => true)
+  for edit thread in recording.threads {
+    for window in 0..4 { thread.activity[window].ran /= 4 }
+  }
+
+  text = report.write(100, recording, :finished, false)
+  expect text.count("mostly waiting for a processor") == 16
+  expect text.count(warning) == 1
 }
 
 test "the warning comes beside the advice to watch for longer" {

@@ -72,7 +72,8 @@ fn may_hide_slow_turns(recording: Recording, found: Analysis) -> Bool {
 // A queued thread counts as busy, so a waiter that has been woken seems to overlap with the holder.
 fn may_hide_turns_by_queuing(recording: Recording, found: Analysis) -> Bool {
   length = recording.length()
-  analysis.find_candidates(recording).any(index => {
+  is_any_starved = recording.threads.any(thread => standing.of(recording, thread) is :starved)
+  is_any_starved or analysis.find_candidates(recording).any(index => {
     thread = recording.threads[index]
     queued = standing.time_queued(recording, thread)
     queued * 10 >= thread.ran()

@@ -27,6 +27,7 @@ expect 4 'worker .* confined to one processor'
 crowd=$(($(nproc) * 4))
 watch 2s free "$crowd" 1000 0
 expect "$crowd" 'worker .* mostly waiting for a processor'
+expect 1 'waiting for a processor may have hidden turns'
 
 # Threads that end while they're being read aren't an error.
 watch 3s churn 3 100 0
