@@ -50,6 +50,12 @@ pub fn show(id: Int, state: Str, ran: Duration, wchan: Str = "0", waited: Durati
   Fs.write_file("/proc/70/task/{id}/wchan", wchan)
 }
 
+// The arguments are those of a wait for a mutex, unless others are given.
+pub fn show_on_futex(id: Int, ran: Duration, address: Int, arguments: Str = "0x80 0x2") {
+  show(id, "S", ran, "futex_do_wait")
+  Fs.write_file("/proc/70/task/{id}/syscall", "202 0x{address.hex(1)} {arguments} 0x0\n")
+}
+
 // The simulated clock rounds each wait up to a whole millisecond, so gaps of 2 ms average 2.5 ms.
 pub fn record_for(length: Duration, mean_gap: Duration = 2ms) -> (Recording, Ending) {
   process = Process.open(70)

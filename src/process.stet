@@ -21,6 +21,9 @@ pub type Probe {
   buffer: [u8; 128] = [0; 128],  // This holds all of schedstat, and stat well past the state.
 }
 
+// What the kernel showed of a sleeping thread. `mutex` is the address of the one that it waits for.
+pub data Look { cause: Cause = :unseen, place: Place? = none, mutex: Int? = none }
+
 // `id` may be that of any thread in the process.
 pub fn Process.open(id: Int) -> Process {
   {
@@ -126,17 +129,19 @@ pub fn Process.usable_processors(self, id: Int) -> Int? {
   procfs.count_usable(allowed, @online)
 }
 
-// Returns none if the thread has woken or gone, or if the kernel won't say. The report can do
+// Sees nothing if the thread has woken or gone, or if the kernel won't say. The report can do
 // without this, and says so when it has to.
-pub fn Process.sleeping_place(self, id: Int) -> Place? {
-  place = try @wait_channel(id)
-  if place is not :hidden_futex or not @shows_addresses { return place }
+pub fn Process.look(self, id: Int) -> Look {
+  place = @wait_channel(id)
+  cause = procfs.cause_of(place)
 
-  syscall = io.read(@path(id, "syscall")) catch _ { return place }
-  procfs.parse_futex(syscall)
+  // The kernel holds up a read of the system call until the thread has left its processor, which
+  // takes long if it's spinning. One that shows a wait channel has left.
+  if place is not some(:hidden_futex) or not @shows_addresses { return Look { cause, place } }
+
+  syscall = io.read(@path(id, "syscall")) catch _ { return Look { cause, place } }
+  Look { cause, place: procfs.parse_futex(syscall), mutex: procfs.parse_mutex(syscall) }
 }
-
-pub fn Process.sleeping_cause(self, id: Int) -> Cause { procfs.cause_of(@wait_channel(id)) }
 
 fn Process.wait_channel(self, id: Int) -> Place? {
   procfs.parse_place(io.read(@path(id, "wchan")) catch _ { return none })

@@ -151,3 +151,26 @@ pub fn parse_futex(syscall: [u8]) -> Place? {
   if not futex_calls.has(number) { return :hidden_futex }
   :futex(try (try (try syscall.words().get(1)).strip_prefix("0x")).parse_digits(16))
 }
+
+// Returns the address of the mutex that a `syscall` file's thread waits for, if it waits for one.
+pub fn parse_mutex(syscall: [u8]) -> Int? {
+  :futex(address) = try parse_futex(syscall) else return none
+  operation = try parse_int_argument(try syscall.words().get(2))
+  value = try parse_int_argument(try syscall.words().get(3))
+  if is_mutex_wait(operation & ~futex_flags, value) { address } else { none }
+}
+
+// The file shows a whole register, of which an `int` is only the low half.
+fn parse_int_argument(word: [u8]) -> Int? {
+  (try word.strip_prefix("0x")).last_items(8).parse_digits(16)
+}
+
+// These bits of an operation only say whether the futex is private, and which clock it uses.
+const futex_flags = 0x180
+
+// A mutex holds 2 while it's locked and has waiters.
+table is_mutex_wait(operation: Int, value: Int) -> Bool {
+  0       | 2 => true  // FUTEX_WAIT
+  6 or 13 | _ => true  // FUTEX_LOCK_PI and FUTEX_LOCK_PI2, which inherit priority.
+  _       | _ => false
+}

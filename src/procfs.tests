@@ -56,6 +56,7 @@ test "no bytes make a parser panic" (bytes: List<u8>) {
   _ = parse_affinity(bytes)
   _ = parse_place(bytes)
   _ = parse_futex(bytes)
+  _ = parse_mutex(bytes)
 }
 
 test "reads where a thread sleeps" {
@@ -82,4 +83,28 @@ test "only sleep on a futex, a file lock or a System V semaphore is waiting for 
   expect cause_in(each("__folio_lock", "__lock_buffer", "read_block_bitmap", "posix_cpu_nsleep"))
     == :job
   expect cause_in(each("0", "")) == :unseen
+}
+
+test "a plain wait for 2 is for a mutex, and so is a lock that inherits priority" {
+  call = each(202, 98, 240, 422)
+  arguments = each("0x80 0x2", "0x0 0x2", "0x86 0x0", "0x6 0x1", "0x8d 0x0", "0x18d 0x0")
+  expect parse_mutex("{call} 0x4040 {arguments} 0x0 0x0 0x0 0x7f00 0x7f10\n") == 0x4040
+}
+
+test "only the low half of a register is the futex call's argument" {
+  expect parse_mutex("202 0x4040 0xffffffff00000080 0xffffffff00000002 0x0") == 0x4040
+  expect parse_mutex("202 0x4040 0x80 0x10000002 0x0") is none
+}
+
+test "no other futex call is a wait for a mutex" {
+  operation = each(0..16)
+  flags = each(0, 0x80, 0x100, 0x180)
+  value = each(0, 1, 2, 3, 0x20, 0x8000_0002)
+  syscall = "202 0x4040 0x{(operation + flags).hex(1)} 0x{value.hex(1)} 0x0"
+  expect (parse_mutex(syscall) is not none) == (operation is 6 | 13 or (operation, value) == (0, 2))
+}
+
+test "nor is another system call with the same arguments, or a thread that has woken" {
+  expect parse_mutex("{each(0, 7, 230, 449)} 0x4040 0x80 0x2 0x0") is none
+  expect parse_mutex(each("running\n", "-1 0x7ffc6284ac68 0x7f9bb4e522ad\n")) is none
 }

@@ -21,8 +21,8 @@ pub data Thread {
 }
 
 // The samples from `start` up to `end` found a thread asleep. They're numbered from the watch's
-// start.
-pub data Wait { start: Size, end: Size, cause: Cause } where start <= end
+// start. `mutex` is the address of the one that it waited for.
+pub data Wait { start: Size, end: Size, cause: Cause, mutex: Int? = none } where start <= end
 
 // What one thread did in one window.
 pub data Activity {
@@ -60,13 +60,16 @@ pub fn Thread.sightings(self) -> Int {
 }
 
 // Records that a sample, which is later than any so far, found the thread asleep.
-pub fn Thread.add_wait(edit self, sample: Size, cause: Cause) {
-  if edit @waits.last() is some(last) and last.end == sample and last.cause == cause {
+pub fn Thread.add_wait(edit self, sample: Size, cause: Cause, mutex: Int?) {
+  if edit @waits.last() is some(last)
+      and last.end == sample
+      and last.cause == cause
+      and last.mutex == mutex {
     last.end += 1
     return
   }
 
-  @waits.push(Wait { start: sample, end: sample + 1, cause })
+  @waits.push(Wait { start: sample, end: sample + 1, cause, mutex })
 }
 
 pub fn Thread.ran(self) -> Duration {

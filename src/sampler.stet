@@ -1,8 +1,8 @@
 // Samples a process's threads at irregular intervals, to make a Recording.
 import sockets { SignalQueue }
 import tasks
-import ./process { Probe, Process }
-import ./procfs { Cause, Counters, State }
+import ./process { Look, Probe, Process }
+import ./procfs { Counters, State }
 import ./recording { Activity, Recording, Thread, Window }
 import ./standing { min_expected_overlaps }
 
@@ -27,7 +27,7 @@ type Watched {
 }
 
 // The sleep that a thread is in. It's the same one for as long as the thread's `ran` stands still.
-type Sleep { ran: Duration, samples: Size = 0, cause: Cause = :unseen }
+type Sleep { ran: Duration, samples: Size = 0, look: Look = Look {} }
 
 type Sampler {
   process: read Process,
@@ -185,9 +185,12 @@ fn Sampler.look_at_one_sleeper(edit self) {
 
 fn Sampler.look_at(edit self, position: Size) {
   thread = @watched[position]
-  if thread.state is :asleep and @process.sleeping_place(thread.probe.id) is some(place) {
-    @recording.threads[thread.index].sleeps.increment(place)
-  }
+  if thread.state is not :asleep { return }
+
+  // An idle thread is still where it was found when its sleep began.
+  known = if thread.was_idle { thread.sleep?.look.place } else { none }
+  place = known else @process.look(thread.probe.id).place else return
+  @recording.threads[thread.index].sleeps.increment(place)
 }
 
 // Asks the kernel why a thread sleeps only once for each sleep, so idle threads cost no reads.
@@ -206,11 +209,11 @@ fn Sampler.record_wait(edit self, position: Size, sample: Size) {
 
   // The kernel shows nothing until a sleeper has left its processor's queue, or nothing ever if
   // this user may not know. So it's asked again, but less and less often.
-  if sleep.cause is :unseen and sleep.samples.is_power_of_two() {
-    sleep.cause = @process.sleeping_cause(thread.probe.id)
+  if sleep.look.cause is :unseen and sleep.samples.is_power_of_two() {
+    sleep.look = @process.look(thread.probe.id)
   }
 
-  @recording.threads[thread.index].add_wait(sample, sleep.cause)
+  @recording.threads[thread.index].add_wait(sample, sleep.look.cause, sleep.look.mutex)
 }
 
 // A thread may be pinned and then freed, or end, all within one window. Reading its affinity is too

@@ -4,7 +4,7 @@ import sim
 import sockets { FakeSignals }
 import system { FakeDisk }
 import ./made_up_proc {
-  allow, record_for, show, show_total, start_process, start_thread, stat_line,
+  allow, record_for, show, show_on_futex, show_total, start_process, start_thread, stat_line,
 }
 import ./recording { Wait }
 import ./standing { Standing }
@@ -298,7 +298,7 @@ test "a thread whose rhythm matches the samples is seen busy for its true share 
 test "a sleep's cause is asked for again, if the kernel didn't show it at first" {
   start_process()
   show(70, "S", 0s, "0")
-  (wchan, cause) = each(("pipe_read", Cause.job), ("futex_do_wait", Cause.turn))
+  (wchan, cause) = each(("pipe_read", procfs.Cause.job), ("futex_do_wait", procfs.Cause.turn))
   hidden_for = each(10ms, 100ms)
   recording = record_during(1s, () => {
     wait(hidden_for)
@@ -327,6 +327,34 @@ test "each sleep gets its own cause, though no sample saw the thread run between
   waits = recording.threads[0].waits
   expect waits.map(each => each.cause) == [:job, :turn, :job, :unseen]
   expect waits.sum(each => each.end - each.start) == recording.samples()
+}
+
+test "each sleep is recorded with the mutex that it's for, if any" {
+  start_process()
+  show_on_futex(70, 0s, 0x4040)
+  recording = record_during(1s, () => {
+    wait(200ms)
+    show_on_futex(70, 1us, 0x5050)
+    wait(200ms)
+    show_on_futex(70, 2us, 0x5050, "0x189 0x2")  // This is how a condition variable waits.
+    wait(200ms)
+    show_on_futex(70, 3us, 0x4040, "0x86 0x0")
+    wait(200ms)
+    show(70, "S", 4us, "hrtimer_nanosleep")
+  })
+
+  waits = recording.threads[0].waits
+  expect waits.map(each => (each.cause, each.mutex))
+    == [(:turn, 0x4040), (:turn, 0x5050), (:turn, none), (:turn, 0x4040), (:job, none)]
+  expect waits.sum(each => each.end - each.start) == recording.samples()
+}
+
+test "a sleep on a futex is a wait for a turn, though it's over before its system call is read" {
+  start_process()
+  show(70, "S", 0s, "futex_do_wait")
+  Fs.write_file("/proc/70/task/70/syscall", "running\n")
+  (recording, _) = record_for(100ms)
+  expect recording.threads[0].waits == [Wait { start: 0, end: recording.samples(), cause: :turn }]
 }
 
 test "a thread isn't asleep while it's busy or stopped, though its counters stand still" {
@@ -368,6 +396,21 @@ test "an idle thread costs few reads, whether or not the kernel shows where it s
     () => record_for(10s),
   )
   expect reads <= most_reads
+}
+
+// Those are its name and affinity, twice each, its wait channel and its system call. The shared
+// looks vary with the number of samples, and only come in the first window.
+test "a thread that's idle on a futex costs six reads in all, apart from the shared looks" {
+  start_process()
+  arguments = each("0x80 0x2", "0x189 0x0")
+  for id in 70..170 {
+    start_thread(id)
+    show_on_futex(id, 0s, 0x4040, arguments)
+  }
+
+  (recording, _) = record_for(2s, mean_gap: 50ms)
+  expect recording.threads.all(thread => thread.sleeps.has(:futex(0x4040)))
+  expect Fs.read.calls.size <= 6 * 100 + 2 * recording.windows[0].samples + 3
 }
 
 test "the looks at sleepers are shared among those that work" {
