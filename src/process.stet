@@ -10,7 +10,6 @@ pub type Process {
   stat: io.File,        // The first thread's.
   whole_stat: io.File,  // This one adds up all of the threads, even those that have ended.
   online: List<ProcessorRange>,
-  shows_addresses: Bool,
 }
 
 // A thread's files, which are kept open so that a sample costs only a read.
@@ -36,17 +35,10 @@ pub fn Process.open(id: Int) -> Process {
       else fail Failure.malformed("the list of online processors")
     stat = io.open("/proc/{leader}/task/{leader}/stat")
     whole_stat = io.open("/proc/{leader}/stat")
-    Process { id: leader, stat, whole_stat, online, shows_addresses: shows_addresses(leader) }
+    Process { id: leader, stat, whole_stat, online }
   } catch io.Error(e) {
     fail Failure.unreadable(e)
   }
-}
-
-// Seeing a system call's arguments takes the right to debug the process. This asks only once,
-// since the kernel may log each refusal.
-fn shows_addresses(id: Int) -> Bool {
-  _ = io.read("/proc/{id}/task/{id}/syscall") catch _ { return false }
-  true
 }
 
 // Returns no ids once the process has gone.
@@ -131,16 +123,38 @@ pub fn Process.usable_processors(self, id: Int) -> Int? {
 
 // Sees nothing if the thread has woken or gone, or if the kernel won't say. The report can do
 // without this, and says so when it has to.
-pub fn Process.look(self, id: Int) -> Look {
+pub fn Process.look(self, id: Int, edit was_refused: Bool) -> Look {
   place = @wait_channel(id)
   cause = procfs.cause_of(place)
 
   // The kernel holds up a read of the system call until the thread has left its processor, which
   // takes long if it's spinning. One that shows a wait channel has left.
-  if place is not some(:hidden_futex) or not @shows_addresses { return Look { cause, place } }
+  if place is not some(:hidden_futex) { return Look { cause, place } }
 
-  syscall = io.read(@path(id, "syscall")) catch _ { return Look { cause, place } }
+  syscall = @read_as_debugger(id, "syscall", edit was_refused) else return Look { cause, place }
   Look { cause, place: procfs.parse_futex(syscall), mutex: procfs.parse_mutex(syscall) }
+}
+
+// A hidden wait channel may be a refusal, or the thread may just have woken. This tells which, by a
+// file that takes the same right as the system call's, but is never held up.
+pub fn Process.check_for_refusal(self, id: Int, edit was_refused: Bool) {
+  _ = @read_as_debugger(id, "personality", edit was_refused)
+}
+
+// Reads a file that takes the right to debug the process. After a refusal it stops asking, since
+// the kernel may log each one.
+fn Process.read_as_debugger(self, id: Int, file: Str, edit was_refused: Bool) -> List<u8>? {
+  if was_refused { return none }
+
+  io.read(@path(id, file)) catch e {
+    // The file of a thread that's ending belongs to root, whoever may debug the process.
+    was_refused = e.reason is :denied and @is_live(id)
+    none
+  }
+}
+
+fn Process.is_live(self, id: Int) -> Bool {
+  procfs.parse_is_ending(io.read(@path(id, "stat")) catch _ { return false }) == false
 }
 
 fn Process.wait_channel(self, id: Int) -> Place? {

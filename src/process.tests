@@ -25,5 +25,6 @@ test "an address is given only for a futex that the thread is waiting on" (call:
   show(70, "S", 0s, "futex_do_wait")
   Fs.write_file("/proc/70/task/70/syscall", "{call.number} 0x{first.hex(1)} 0x80 0x2 0x0\n")
   expected: Place = if call.is_on_its_first_argument { :futex(first) } else { :hidden_futex }
-  expect Process.open(70).look(70).place == expected
+  var was_refused = false
+  expect Process.open(70).look(70, edit was_refused).place == expected
 }

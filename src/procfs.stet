@@ -33,6 +33,12 @@ pub fn parse_state(stat: [u8]) -> State? {
 // Parses the 20th field of a `stat` file, which counts the threads in its process.
 pub fn parse_thread_count(stat: [u8]) -> Int? { stat_field(stat, 20) }
 
+// The kernel's PF_EXITING. It's set as a thread begins to end, well before its state shows that.
+const ending_flag = 0x4
+
+// Parses the ninth field of a `stat` file, which holds the thread's flags.
+pub fn parse_is_ending(stat: [u8]) -> Bool? { ((try stat_field(stat, 9)) & ending_flag) != 0 }
+
 // The unit of the times in a `stat` file, whatever the kernel's own timer does.
 pub const clock_tick = 10ms
 

@@ -50,6 +50,7 @@ test "no bytes make a parser panic" (bytes: List<u8>) {
   _ = parse_state(bytes)
   _ = parse_name(bytes)
   _ = parse_thread_count(bytes)
+  _ = parse_is_ending(bytes)
   _ = parse_time_run(bytes)
   _ = parse_counters(bytes)
   _ = parse_processors(bytes)

@@ -7,6 +7,7 @@ pub data Recording {
   threads: List<Thread> = [],
   ran: Duration = 0s,  // What the whole process's count gained, up to its last reading.
   ran_before_sampling: Duration = 0s,  // The part of that while its threads were first being found.
+  was_refused: Bool = false,  // The kernel refused to show what a sleeping thread waited for.
 }
 
 pub data Window { length: Duration, samples: Size }

@@ -28,6 +28,13 @@ pub fn write(process_id: Int, recording: Recording, ending: Ending, shows_pairs:
     sections.push("No group of threads was found to take turns.\n")
   }
 
+  if recording.was_refused {
+    sections.push(
+      "The kernel refused to show what sleeping threads wait for.\n"
+        + "Seeing mutexes takes the right to debug the process.\n"
+    )
+  }
+
   if was_seen_too_little(recording, found.pairs) {
     sections.push(
       "Some pairs were seen too little to judge. A longer --for may settle them,\n"

@@ -189,7 +189,7 @@ fn Sampler.look_at(edit self, position: Size) {
 
   // An idle thread is still where it was found when its sleep began.
   known = if thread.was_idle { thread.sleep?.look.place } else { none }
-  place = known else @process.look(thread.probe.id).place else return
+  place = known else @process.look(thread.probe.id, edit @recording.was_refused).place else return
   @recording.threads[thread.index].sleeps.increment(place)
 }
 
@@ -210,7 +210,10 @@ fn Sampler.record_wait(edit self, position: Size, sample: Size) {
   // The kernel shows nothing until a sleeper has left its processor's queue, or nothing ever if
   // this user may not know. So it's asked again, but less and less often.
   if sleep.look.cause is :unseen and sleep.samples.is_power_of_two() {
-    sleep.look = @process.look(thread.probe.id)
+    sleep.look = @process.look(thread.probe.id, edit @recording.was_refused)
+    if sleep.look.cause is :unseen and sleep.samples == 1 {
+      @process.check_for_refusal(thread.probe.id, edit @recording.was_refused)
+    }
   }
 
   @recording.threads[thread.index].add_wait(sample, sleep.look.cause, sleep.look.mutex)
