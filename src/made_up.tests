@@ -29,6 +29,34 @@ pub fn record(threads: Size, windows: Size, is_busy: fn(Int, Int) -> Bool) -> Re
   recording
 }
 
+// What a thread is doing at one sample. `waiting` holds a mutex's address.
+pub type Doing = busy | waiting(Int) | resting
+
+// Like `record`, but each sleep is recorded too. A watch needn't end at the end of a window.
+pub fn record_doings(threads: Size, samples: Size, doing: fn(Int, Int) -> Doing) -> Recording {
+  var recording = record(threads, samples.ceil_div(window_samples), (thread, sample) => {
+    sample < samples and doing(thread, sample) is :busy
+  })
+
+  rest = samples % window_samples
+  if rest > 0 {
+    recording.windows[samples / window_samples] = Window { length: gap * rest, samples: rest }
+  }
+
+  for number in 0..threads {
+    edit thread = recording.threads[number]
+    for sample in 0..samples {
+      match doing(number, sample) {
+        :busy => {}
+        :waiting(address) => thread.add_wait(sample, :turn, address)
+        :resting => thread.add_wait(sample, :job, none)
+      }
+    }
+  }
+
+  recording
+}
+
 // Returns who holds a lock at each sample, when it goes to a random thread after each `hold`.
 pub fn holders(edit rng: Rng, threads: Int, hold: Size, windows: Size) -> List<Int> {
   var holders = List<Int>()

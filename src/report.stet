@@ -2,6 +2,7 @@
 import printf
 import unicode
 import ./analysis { Analysis, Group, Pairs }
+import ./mutexes { Mutex }
 import ./pair { Pair, Verdict }
 import ./procfs { Place }
 import ./recording { Recording, processors }
@@ -15,9 +16,10 @@ const listed_places = 3
 
 pub fn write(process_id: Int, recording: Recording, ending: Ending, shows_pairs: Bool) -> Text {
   found = analysis.analyze(recording)
+  listed = mutexes.list(recording)
   var sections: List<Text> = [
     summary(process_id, recording, ending),
-    thread_table(recording, found),
+    thread_table(recording, found, listed),
   ]
   if shows_pairs { sections.push(pair_table(recording, found.pairs)) }
   for index, group in found.groups {
@@ -27,6 +29,8 @@ pub fn write(process_id: Int, recording: Recording, ending: Ending, shows_pairs:
   if found.groups.is_empty() {
     sections.push("No group of threads was found to take turns.\n")
   }
+
+  for index, mutex in listed { sections.push(describe_mutex(recording, mutex, index + 1)) }
 
   if recording.was_refused {
     sections.push(
@@ -112,16 +116,16 @@ table why_it_ended(ending: Ending) -> Str {
   :interrupted   => ", until interrupted"
 }
 
-fn thread_table(recording: Recording, found: Analysis) -> Text {
+fn thread_table(recording: Recording, found: Analysis, listed: [Mutex]) -> Text {
   var rows: List<List<Text>> = [
     ["THREAD", "NAME", "BUSY", "RAN", "QUEUED", "CPUS", "SLEEPS IN", "FINDING"],
   ]
-  for index in 0..recording.threads.size { rows.push(thread_row(recording, found, index)) }
+  for index in 0..recording.threads.size { rows.push(thread_row(recording, found, listed, index)) }
 
   unicode.format_table(rows, [:right, :left, :right, :right, :right, :right, :left, :left])
 }
 
-fn thread_row(recording: Recording, found: Analysis, index: Size) -> List<Text> {
+fn thread_row(recording: Recording, found: Analysis, listed: [Mutex], index: Size) -> List<Text> {
   thread = recording.threads[index]
   usual_place =
     sleeps.by_place(recording, [index]).first().map(tally => describe_place(tally.place))
@@ -133,13 +137,17 @@ fn thread_row(recording: Recording, found: Analysis, index: Size) -> List<Text> 
     percent(processors(standing.time_queued(recording, thread), recording.length())),
     "{thread.fewest_processors}",
     usual_place else "-",
-    finding(recording, found, index),
+    finding(recording, found, listed, index),
   ]
 }
 
-fn finding(recording: Recording, found: Analysis, thread: Size) -> Text {
+fn finding(recording: Recording, found: Analysis, listed: [Mutex], thread: Size) -> Text {
   if found.groups.find_where(group => group.members.has(thread)) is some(index) {
     return "group {index + 1}"
+  }
+
+  if listed.find_where(mutex => mutex.waiters.has(thread)) is some(index) {
+    return "waits for mutex {index + 1}"
   }
 
   match standing.of(recording, recording.threads[thread]) {
@@ -271,6 +279,15 @@ table describe_hint(hint: Hint) -> Str {
   :locks     => "possible. They mostly sleep on futexes, file locks or System V semaphores, but weren't all seen to share one"
   :elsewhere => "unconfirmed. They mostly sleep elsewhere, and timers or pipes can cause turns too"
   :unknown   => "unconfirmed. The kernel didn't show where they sleep"
+}
+
+fn describe_mutex(recording: Recording, mutex: Mutex, number: Int) -> Text {
+  ids = mutex.waiters.map(waiter => "{recording.threads[waiter].id}").join(" ")
+  samples = F64(recording.samples())
+
+  "Mutex {number}: 0x{mutex.address.hex(1)} has {mutex.waiters.size.with_noun("waiter", "waiters")} ({ids}).\n"
+    + "  Waited:    in {percent(F64(mutex.samples_waited) / samples)} of the samples, "
+    + "with {(F64(mutex.total_waiting) / samples).to_fixed(1)} waiting on average.\n"
 }
 
 // Rounds a chance up to a power of ten. Below one in a billion, the model is the larger doubt.

@@ -197,7 +197,7 @@ test "each of two groups gets its own threads and figures" {
 test "a thread's busy and queued time include the samples in which it was busy for a moment" {
   var recording = made_up.record(1, 1, (_, sample) => sample < 100)
   recording.threads[0].activity[0].fleeting = List.filled_by(25, index => 100 + index)
-  expect thread_row(recording, analysis.analyze(recording), 0)[2..5] == ["50%", "40%", "10%"]
+  expect thread_row(recording, analysis.analyze(recording), [], 0)[2..5] == ["50%", "40%", "10%"]
 }
 
 test "odds never overstate the evidence" {

@@ -66,8 +66,11 @@ pub fn record(process: Process, schedule: Schedule, signals: SignalQueue) -> (Re
     }
 
     is_interrupted = sampler.record_window(schedule, deadline, signals)
-    if is_interrupted { return (sampler.recording, :interrupted) }
-    if sampler.window_start >= deadline { return (sampler.recording, :finished) }
+    if is_interrupted or sampler.window_start >= deadline {
+      sampler.check_waiters_affinities()
+      return (sampler.recording, if is_interrupted { :interrupted } else { :finished })
+    }
+
     sampler.find_new_threads()
   }
 }
@@ -227,6 +230,13 @@ fn Sampler.check_busy_affinities(edit self) {
     thread = @watched[position]
     is_due = thread.state is :busy and thread.busy.size % min_expected_overlaps == 0
     if is_due { @check_affinity(position) }
+  }
+}
+
+// An idle thread isn't checked during the watch, but one that waits for a mutex may yet be named.
+fn Sampler.check_waiters_affinities(edit self) {
+  for position in 0..@watched.size {
+    if @watched[position].sleep?.look.mutex is not none { @check_affinity(position) }
   }
 }
 

@@ -224,6 +224,17 @@ test "a thread is confined if it's pinned after it's found, and ends in the same
   expect standing.of(recording, recording.threads[0]) == :confined
 }
 
+test "a thread is confined if it's pinned during a wait for a mutex that outlasts the watch" {
+  start_process()
+  show_on_futex(70, 0s, 0x4040)
+  recording = record_during(2s, () => {
+    wait(1200ms)
+    allow(70, "2")
+  })
+
+  expect recording.threads[0].fewest_processors == 1
+}
+
 type Millis = Int where 0 <= it <= 700
 type Afterward = stays_pinned | is_freed | sleeps_freed | ends
 
@@ -399,10 +410,11 @@ test "an idle thread costs few reads, whether or not the kernel shows where it s
 }
 
 // Those are its name and affinity, twice each, its wait channel and its system call. The shared
-// looks vary with the number of samples, and only come in the first window.
+// looks vary with the number of samples, and only come in the first window. A mutex's waiter has
+// its affinity read once more, when the sampling is over.
 test "a thread that's idle on a futex costs six reads in all, apart from the shared looks" {
   start_process()
-  arguments = each("0x80 0x2", "0x189 0x0")
+  (arguments, reads) = each(("0x189 0x0", 6), ("0x80 0x2", 7))
   for id in 70..170 {
     start_thread(id)
     show_on_futex(id, 0s, 0x4040, arguments)
@@ -410,7 +422,7 @@ test "a thread that's idle on a futex costs six reads in all, apart from the sha
 
   (recording, _) = record_for(2s, mean_gap: 50ms)
   expect recording.threads.all(thread => thread.sleeps.has(:futex(0x4040)))
-  expect Fs.read.calls.size <= 6 * 100 + 2 * recording.windows[0].samples + 3
+  expect Fs.read.calls.size <= reads * 100 + 2 * recording.windows[0].samples + 3
 }
 
 test "the looks at sleepers are shared among those that work" {

@@ -1,0 +1,37 @@
+// These tests read what the report says of mutexes.
+import ./made_up { record_doings }
+import ./recording { Recording }
+import ./report
+
+fn report_on(recording: Recording) -> Text { report.write(100, recording, :finished, false) }
+
+// Thread 100 never lets go of the mutex that 101 to 103 want. 103 first waits for another, and 104
+// waits for a third too seldom.
+test "the whole report" {
+  recording = record_doings(5, 1000, (thread, sample) => match thread {
+    0 => :busy
+    1 | 2 => if sample < 900 { :waiting(0x5050) } else { :busy }
+    3 => :waiting(if sample < 260 { 0x4040 } else { 0x5050 })
+    else => if sample < 99 { :waiting(0x6060) } else { :resting }
+  })
+
+  expect report_on(recording) == """
+    Watched process 100 for 2.0 s: 5 threads used 1.20 processors, in 1,000 samples.
+
+    THREAD  NAME    BUSY   RAN  QUEUED  CPUS  SLEEPS IN  FINDING
+       100  worker  100%  100%      0%     4  -          often busy alongside others
+       101  worker   10%   10%      0%     4  -          waits for mutex 1
+       102  worker   10%   10%      0%     4  -          waits for mutex 1
+       103  worker    0%    0%      0%     4  -          waits for mutex 1
+       104  worker    0%    0%      0%     4  -          seldom busy
+
+    No group of threads was found to take turns.
+
+    Mutex 1: 0x5050 has 3 waiters (101 102 103).
+      Waited:    in 100% of the samples, with 2.5 waiting on average.
+
+    Mutex 2: 0x4040 has 1 waiter (103).
+      Waited:    in 26% of the samples, with 0.3 waiting on average.
+
+    """
+}
