@@ -32,7 +32,8 @@ pub fn record(threads: Size, windows: Size, is_busy: fn(Int, Int) -> Bool) -> Re
 // What a thread is doing at one sample. `waiting` holds a mutex's address.
 pub type Doing = busy | waiting(Int) | resting
 
-// Like `record`, but each sleep is recorded too. A watch needn't end at the end of a window.
+// Like `record`, but each sleep is recorded too, and a thread has to run to go from one to another.
+// A watch needn't end at the end of a window.
 pub fn record_doings(threads: Size, samples: Size, doing: fn(Int, Int) -> Doing) -> Recording {
   var recording = record(threads, samples.ceil_div(window_samples), (thread, sample) => {
     sample < samples and doing(thread, sample) is :busy
@@ -46,7 +47,12 @@ pub fn record_doings(threads: Size, samples: Size, doing: fn(Int, Int) -> Doing)
   for number in 0..threads {
     edit thread = recording.threads[number]
     for sample in 0..samples {
-      match doing(number, sample) {
+      now = doing(number, sample)
+      if now is :busy or (sample > 0 and now != doing(number, sample - 1)) {
+        thread.last_ran = gap * (sample + 1)
+      }
+
+      match now {
         :busy => {}
         :waiting(address) => thread.add_wait(sample, :turn, address)
         :resting => thread.add_wait(sample, :job, none)

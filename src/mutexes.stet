@@ -6,11 +6,15 @@ import ./standing
 // A mutex is listed if it was waited for in this many samples, and in a tenth of them all.
 const min_samples_waited = 50
 
+// A mutex is stuck if nothing has happened at it for this long, when the watch ends.
+const stuck_time = 1s
+
 pub data Mutex {
   address: Int,
   waiters: List<Size>,
   samples_waited: Size,  // The samples in which any thread waited for it.
   total_waiting: Int,    // The number waiting, added up over all of the samples.
+  is_stuck: Bool,
 }
 
 // What the recorded waits for one mutex come to, before they're lined up sample by sample.
@@ -63,6 +67,7 @@ fn measure(recording: Recording, address: Int, waiters: [Size]) -> Mutex {
     waiters,
     samples_waited: waiting.count(threads => threads > 0),
     total_waiting: waiting.sum(),
+    is_stuck: is_stuck(recording, waiters, waiting),
   }
 }
 
@@ -77,4 +82,13 @@ fn count_waiting(recording: Recording, address: Int, waiters: [Size]) -> List<In
   }
 
   waiting
+}
+
+// A thread that's waiting at the end, and hasn't run for a second, has waited all through it.
+fn is_stuck(recording: Recording, waiters: [Size], waiting: [Int]) -> Bool {
+  quiet_from = recording.length() - stuck_time
+  quiet_from >= 0s
+    and waiting.last() is some(at_end)
+    and at_end > 0
+    and waiters.all(waiter => recording.threads[waiter].last_ran <= quiet_from)
 }

@@ -58,3 +58,37 @@ test "a thread that takes longer to wake than to work is only seldom busy, so it
 test "there are no mutexes in next to nothing" {
   expect list(record_doings(each(0, 2), each(0, 1), (_, _) => :waiting(0x40))).is_empty()
 }
+
+fn are_stuck(recording: Recording) -> List<Bool> { list(recording).map(mutex => mutex.is_stuck) }
+
+test "two threads that each hold what the other wants are stuck, if they're watched for a second" {
+  samples = each(499, 500, 5000)
+  recording = record_doings(2, samples, (thread, _) => :waiting(0x40 + thread))
+  expect are_stuck(recording) == [samples >= 500, samples >= 500]
+}
+
+// The watch's last second is its last 500 samples.
+test "a mutex isn't stuck if any of its waiters ran in the last second" {
+  falls_asleep = each(499, 500, 1000)
+  recording = record_doings(2, 1000, (thread, sample) => {
+    if thread == 0 or sample == 0 {
+      :waiting(0x40)
+    } else if sample < falls_asleep {
+      :busy
+    } else {
+      :resting
+    }
+  })
+
+  expect are_stuck(recording) == [falls_asleep < 500]
+}
+
+test "a mutex is stuck though other threads run, but not if its waiters have gone to other sleep" {
+  afterward = each(Doing.waiting(0x40), Doing.waiting(0x50), Doing.resting)
+  recording = record_doings(2, 1000, (thread, sample) => {
+    if thread == 1 { :busy } else if sample < 200 { :waiting(0x40) } else { afterward }
+  })
+
+  mutex = list(recording).first_where(each => each.address == 0x40) else panic("it's listed")
+  expect mutex.is_stuck == (afterward == :waiting(0x40))
+}

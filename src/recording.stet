@@ -19,6 +19,7 @@ pub data Thread {
   activity: Map<Size, Activity> = Map(),  // By window. It leaves out those with nothing to record.
   sleeps: Map<Place, Int> = Map(),  // How many looks found it asleep in each place.
   waits: List<Wait> = [],  // When it was asleep, in order.
+  last_ran: Duration = 0s,  // It's known not to have run since this long into the watch.
 }
 
 // The samples from `start` up to `end` found a thread asleep. They're numbered from the watch's

@@ -288,6 +288,11 @@ fn describe_mutex(recording: Recording, mutex: Mutex, number: Int) -> Text {
   "Mutex {number}: 0x{mutex.address.hex(1)} has {mutex.waiters.size.with_noun("waiter", "waiters")} ({ids}).\n"
     + "  Waited:    in {percent(F64(mutex.samples_waited) / samples)} of the samples, "
     + "with {(F64(mutex.total_waiting) / samples).to_fixed(1)} waiting on average.\n"
+    + if mutex.is_stuck {
+      "  Advice:    it's stuck, as in a deadlock or a very long hold.\n"
+    } else {
+      ""
+    }
 }
 
 // Rounds a chance up to a power of ten. Below one in a billion, the model is the larger doubt.

@@ -19,6 +19,7 @@ type Watched {
   index: Size,  // Its position among the recording's threads.
   at_window_start: Counters,
   latest: Counters,
+  has_run: Bool = false,  // It may have run since the sample before the latest.
   state: State = :asleep,
   busy: List<Size> = [],
   fleeting: List<Size> = [],
@@ -35,6 +36,7 @@ type Sampler {
   recording: Recording,
   total_samples: Size = 0,
   ran_before_watch: Duration,
+  start: MonotonicTime,
 
   // When the last window's final sample was taken. The counters keep running while the threads are
   // listed again, so that time has to belong to the next window.
@@ -52,6 +54,7 @@ pub fn record(process: Process, schedule: Schedule, signals: SignalQueue) -> (Re
     process,
     recording: Recording {},
     ran_before_watch,
+    start,
     window_start: start,
     counters_read: start,
   }
@@ -95,7 +98,13 @@ fn Sampler.find_new_threads(edit self) {
     counters = @process.counters(edit probe) else continue
 
     index = @recording.threads.size
-    @recording.threads.push(Thread { id, name, fewest_processors })
+    @recording.threads.push(Thread {
+      id,
+      name,
+      fewest_processors,
+      last_ran: @window_start - @start,
+    })
+
     @watched.push(Watched { probe, index, at_window_start: counters, latest: counters })
   }
 }
@@ -115,6 +124,7 @@ fn Sampler.record_window(
     @take_sample(samples)
     now = Clock.monotonic()
     samples += 1
+    @record_who_ran(now - @start)
     @look_at_one_sleeper()
     for position in 0..@watched.size { @record_wait(position, @total_samples) }
     @check_busy_affinities()
@@ -146,6 +156,8 @@ fn pause(gap: Duration, signals: SignalQueue) -> Bool {
 fn Sampler.take_sample(edit self, sample: Size) {
   // The states are read back to back, to come as near as possible to one instant.
   for edit thread in @watched {
+    // This stands if it ends, since that takes running.
+    thread.has_run = thread.state is not :ended
     if thread.state is not :ended { thread.state = @process.state(edit thread.probe) }
   }
 
@@ -162,8 +174,11 @@ fn Sampler.take_sample(edit self, sample: Size) {
   for edit thread in @watched {
     if thread.state is :ended { continue }
     match @process.counters(edit thread.probe) {
-      some(now) if is_same_thread(thread.latest, now, Clock.monotonic() - last_read) =>
+      some(now) if is_same_thread(thread.latest, now, Clock.monotonic() - last_read) => {
+        // A busy thread's count may be behind.
+        thread.has_run = thread.state is :busy or now.ran > thread.latest.ran
         thread.latest = now
+      }
       else => thread.state = :ended
     }
   }
@@ -173,6 +188,12 @@ fn Sampler.take_sample(edit self, sample: Size) {
 // thread's can't go back, and it can't run for longer than the time that has passed.
 fn is_same_thread(before: Counters, now: Counters, elapsed: Duration) -> Bool {
   now.waited >= before.waited and 0s <= now.ran - before.ran <= elapsed + max_counter_lag
+}
+
+fn Sampler.record_who_ran(edit self, time: Duration) {
+  for thread in @watched {
+    if thread.has_run { @recording.threads[thread.index].last_ran = time }
+  }
 }
 
 // A look costs more than a whole sample of a few threads, so each sample gets just one, at a thread
