@@ -1,4 +1,5 @@
 // These tests read what the report says of mutexes.
+import random
 import ./made_up { record_doings }
 import ./recording { Recording }
 import ./report
@@ -29,9 +30,49 @@ test "the whole report" {
 
     Mutex 1: 0x5050 has 3 waiters (101 102 103).
       Waited:    in 100% of the samples, with 2.5 waiting on average.
+      Advice:    at least 1 of its waiters is spare.
 
     Mutex 2: 0x4040 has 1 waiter (103).
       Waited:    in 26% of the samples, with 0.3 waiting on average.
+      Advice:    none of its waiters was shown to be spare.
 
     """
+}
+
+// Eight threads take one mutex in a random order. Only the first `working` are busy in their turns.
+fn report_on_eight(working: Int) -> Text {
+  var rng = random.new(1)
+  holders = made_up.holders(edit rng, 8, 1, 20)
+  report_on(record_doings(8, 5000, (thread, sample) => {
+    if holders[sample] != thread {
+      :waiting(0x4040)
+    } else if thread < working {
+      :busy
+    } else {
+      :resting
+    }
+  }))
+}
+
+test "a mutex whose waiters are one group names it, and calls none spare" {
+  text = report_on_eight(8)
+  expect text.count("  group 1\n") == 8
+  expect text.ends_with("""
+    Mutex 1: 0x4040 has 8 waiters (100 101 102 103 104 105 106 107).
+      Waited:    in 100% of the samples, with 7.0 waiting on average.
+      Advice:    all of its waiters are in group 1, whose number to keep stands.
+
+    """)
+}
+
+test "a mutex has its own advice if a group has only some of its waiters" {
+  text = report_on_eight(7)
+  expect text.count("  group 1\n") == 7 and text.count("  waits for mutex 1\n") == 1
+  expect text.contains("  Advice:    at least 7 of its waiters are spare.\n")
+}
+
+test "nobody is called spare at a mutex that's stuck" {
+  text = report_on(record_doings(8, 1000, (_, _) => :waiting(0x4040)))
+  expect text.ends_with("  Advice:    it's stuck, as in a deadlock or a very long hold.\n")
+  expect not text.contains("spare")
 }

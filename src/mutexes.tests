@@ -1,7 +1,8 @@
 import ./made_up { Doing, record_doings }
 import ./recording { Activity }
+import ./usage { Usage }
 
-fn addresses(recording: Recording) -> List<Int> { list(recording).map(mutex => mutex.address) }
+fn addresses(recording: Recording) -> List<Int> { list(recording, []).map(mutex => mutex.address) }
 
 test "a mutex is listed from a tenth of the samples, and from 50, however many threads wait" {
   (samples, least) = each((1000, 100), (1001, 101), (200, 50))
@@ -10,7 +11,7 @@ test "a mutex is listed from a tenth of the samples, and from 50, however many t
     if sample < waited { :waiting(0x40) } else { :resting }
   })
 
-  expect list(recording).size == if waited == least { 1 } else { 0 }
+  expect list(recording, []).size == if waited == least { 1 } else { 0 }
 }
 
 test "the highest average comes first, before it's rounded, and then the lower address" {
@@ -27,7 +28,8 @@ test "a thread that one sample found waiting is a waiter, and may be one of seve
     :waiting(if thread == 0 or sample == 7 { 0x40 } else { 0x50 })
   })
 
-  expect list(recording).map(mutex => (mutex.waiters, mutex.samples_waited, mutex.total_waiting))
+  expect list(recording, [])
+      .map(mutex => (mutex.waiters, mutex.samples_waited, mutex.total_waiting))
     == [([0, 1], 1000, 1001), ([1], 999, 999)]
 }
 
@@ -45,7 +47,8 @@ test "a confined thread adds nothing, though it's seldom busy, and nor does a st
   recording.threads[0].fewest_processors = 1
   recording.threads[1].activity[0].waited = 201ms
   recording.threads[2].fewest_processors = 1
-  expect list(recording).map(mutex => (mutex.waiters, mutex.samples_waited, mutex.total_waiting))
+  expect list(recording, [])
+      .map(mutex => (mutex.waiters, mutex.samples_waited, mutex.total_waiting))
     == [([3], 200, 200)]
 }
 
@@ -56,10 +59,12 @@ test "a thread that takes longer to wake than to work is only seldom busy, so it
 }
 
 test "there are no mutexes in next to nothing" {
-  expect list(record_doings(each(0, 2), each(0, 1), (_, _) => :waiting(0x40))).is_empty()
+  expect list(record_doings(each(0, 2), each(0, 1), (_, _) => :waiting(0x40)), []).is_empty()
 }
 
-fn are_stuck(recording: Recording) -> List<Bool> { list(recording).map(mutex => mutex.is_stuck) }
+fn are_stuck(recording: Recording) -> List<Bool> {
+  list(recording, []).map(mutex => mutex.advice is :stuck)
+}
 
 test "two threads that each hold what the other wants are stuck, if they're watched for a second" {
   samples = each(499, 500, 5000)
@@ -89,6 +94,70 @@ test "a mutex is stuck though other threads run, but not if its waiters have gon
     if thread == 1 { :busy } else if sample < 200 { :waiting(0x40) } else { afterward }
   })
 
-  mutex = list(recording).first_where(each => each.address == 0x40) else panic("it's listed")
-  expect mutex.is_stuck == (afterward == :waiting(0x40))
+  mutex = list(recording, []).first_where(each => each.address == 0x40) else panic("it's listed")
+  expect (mutex.advice is :stuck) == (afterward == :waiting(0x40))
+}
+
+// Four waiters take turns to be the ones that wait. `count` says how many wait at each sample, and
+// whether one more is busy. The rest are asleep on a timer.
+fn record_four(count: fn(Int) -> (Int, Bool)) -> Recording {
+  record_doings(4, 1000, (thread, sample) => {
+    (waiting, is_one_busy) = count(sample)
+    place = (thread + sample) % 4
+    if place < waiting {
+      :waiting(0x40)
+    } else if place == waiting and is_one_busy {
+      :busy
+    } else {
+      :resting
+    }
+  })
+}
+
+fn advice_on(recording: Recording, groups: [List<Size>] = []) -> Advice {
+  [mutex] = list(recording, groups.map(members => Group { members, usage: Usage {} }))
+    else panic("one mutex is listed")
+  mutex.advice
+}
+
+test "the average shortfall has to be under a tenth" {
+  (full, spare) = each((901, 3), (900, 2))
+  expect advice_on(record_four(sample => (if sample < full { 3 } else { 2 }, true)))
+    == :spare(spare)
+}
+
+test "a sample counts against the spare threads if a waiter is busy, but not if they all rest" {
+  (is_one_busy, spare) = each((true, 2), (false, 3))
+  recording = record_four(sample => if sample < 960 { (3, true) } else { (0, is_one_busy) })
+  expect advice_on(recording) == :spare(spare)
+}
+
+test "a waiter that's busy for only a moment puts the mutex in use too" {
+  var recording = record_four(sample => if sample < 960 { (3, true) } else { (0, false) })
+  recording.threads[0].activity[3].fleeting = List.filled_by(40, index => 210 + index)
+  expect advice_on(recording) == :spare(2)
+}
+
+test "the waiters are never all spare, though they all wait all the time" {
+  threads = each(1, 2, 8)
+  expect advice_on(record_doings(threads, 400, (_, _) => :waiting(0x40))) == :spare(threads - 1)
+}
+
+test "none is spare if they all work without the mutex for half of the time" {
+  recording = record_doings(4, 1000, (thread, sample) => {
+    if sample < 500 and sample % 4 != thread { :waiting(0x40) } else { :busy }
+  })
+
+  expect advice_on(recording) == :spare(0)
+}
+
+test "a group is named just if it has all of the waiters" {
+  recording = record_four(_ => (3, true))
+  expect advice_on(recording, [[5, 6], [0, 1, 2, 3, 4]]) == :group(1)
+  expect advice_on(recording, [[0, 1, 2, 4]]) == :spare(3)
+  expect advice_on(recording, [[0, 1], [2, 3]]) == :spare(3)
+}
+
+test "being stuck comes before being a group" {
+  expect advice_on(record_doings(2, 1000, (_, _) => :waiting(0x40)), [[0, 1]]) == :stuck
 }

@@ -2,7 +2,7 @@
 import printf
 import unicode
 import ./analysis { Analysis, Group, Pairs }
-import ./mutexes { Mutex }
+import ./mutexes { Advice, Mutex }
 import ./pair { Pair, Verdict }
 import ./procfs { Place }
 import ./recording { Recording, processors }
@@ -16,7 +16,7 @@ const listed_places = 3
 
 pub fn write(process_id: Int, recording: Recording, ending: Ending, shows_pairs: Bool) -> Text {
   found = analysis.analyze(recording)
-  listed = mutexes.list(recording)
+  listed = mutexes.list(recording, found.groups)
   var sections: List<Text> = [
     summary(process_id, recording, ending),
     thread_table(recording, found, listed),
@@ -288,11 +288,17 @@ fn describe_mutex(recording: Recording, mutex: Mutex, number: Int) -> Text {
   "Mutex {number}: 0x{mutex.address.hex(1)} has {mutex.waiters.size.with_noun("waiter", "waiters")} ({ids}).\n"
     + "  Waited:    in {percent(F64(mutex.samples_waited) / samples)} of the samples, "
     + "with {(F64(mutex.total_waiting) / samples).to_fixed(1)} waiting on average.\n"
-    + if mutex.is_stuck {
-      "  Advice:    it's stuck, as in a deadlock or a very long hold.\n"
-    } else {
-      ""
-    }
+    + "  Advice:    {describe_advice(mutex.advice)}.\n"
+}
+
+fn describe_advice(advice: Advice) -> Text {
+  match advice {
+    :stuck => "it's stuck, as in a deadlock or a very long hold"
+    :group(index) => "all of its waiters are in group {index + 1}, whose number to keep stands"
+    :spare(0) => "none of its waiters was shown to be spare"
+    :spare(1) => "at least 1 of its waiters is spare"
+    :spare(threads) => "at least {threads} of its waiters are spare"
+  }
 }
 
 // Rounds a chance up to a power of ten. Below one in a billion, the model is the larger doubt.

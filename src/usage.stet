@@ -94,6 +94,23 @@ fn find_busy_samples(recording: Recording, members: [Size], index: Size) -> List
   claim result.is_sorted() and every sample in result { sample < recording.windows[index].samples }
   claim if members_working(recording, members, index) > 0 { result.size > 0 }
 
+  is_busy = mark_busy_samples(recording, members, index)
+  var busy = List<Size>()
+  for sample, mark in is_busy {
+    invariant if is_busy[..sample].has(true) { busy.size > 0 }
+
+    if mark { busy.push(sample) }
+  }
+
+  busy
+}
+
+// Says for each of the window's samples whether any member was seen busy in it.
+pub fn mark_busy_samples(recording: Recording, members: [Size], index: Size) -> List<Bool> {
+  claim result.size == recording.windows[index].samples
+  claim every sample, mark in result { mark == is_any_busy(recording, members, index, sample) }
+  claim if members_working(recording, members, index) > 0 { result.has(true) }
+
   var is_busy = List.filled(recording.windows[index].samples, false)
   for done, member in members {
     invariant every sample, mark in is_busy {
@@ -107,14 +124,7 @@ fn find_busy_samples(recording: Recording, members: [Size], index: Size) -> List
     mark_all(edit is_busy, activity.fleeting)
   }
 
-  var busy = List<Size>()
-  for sample, mark in is_busy {
-    invariant if is_busy[..sample].has(true) { busy.size > 0 }
-
-    if mark { busy.push(sample) }
-  }
-
-  busy
+  is_busy
 }
 
 fn mark_all(edit marks: [Bool], positions: [Size]) {
