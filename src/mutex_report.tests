@@ -57,6 +57,7 @@ fn report_on_eight(working: Int) -> Text {
 test "a mutex whose waiters are one group names it, and calls none spare" {
   text = report_on_eight(8)
   expect text.count("  group 1\n") == 8
+  expect not text.contains("covers")
   expect text.ends_with("""
     Mutex 1: 0x4040 has 8 waiters (100 101 102 103 104 105 106 107).
       Waited:    in 100% of the samples, with 7.0 waiting on average.
@@ -68,7 +69,27 @@ test "a mutex whose waiters are one group names it, and calls none spare" {
 test "a mutex has its own advice if a group has only some of its waiters" {
   text = report_on_eight(7)
   expect text.count("  group 1\n") == 7 and text.count("  waits for mutex 1\n") == 1
+  expect text.contains(
+    " of 7 threads.\n  Partial:   that covers only 7 of the 8 waiters of mutex 1.\n"
+  )
   expect text.contains("  Advice:    at least 7 of its waiters are spare.\n")
+}
+
+// Threads 0 to 2 are one group, and 3 and 4 another. Thread 5 waits with the second, and 6 alone.
+test "a group says nothing of a mutex that none of its members wait for" {
+  var rng = random.new(1)
+  three = made_up.holders(edit rng, 3, 1, 4)
+  two = made_up.holders(edit rng, 2, 1, 4)
+  text = report_on(record_doings(7, 1000, (thread, sample) => {
+    is_busy = three[sample] == thread or two[sample] + 3 == thread
+    if is_busy { :busy } else { :waiting([0x60, 0x60, 0x60, 0x50, 0x50, 0x50, 0x40][thread]) }
+  }))
+
+  expect text.lines().filter(line => line.contains("Keep:") or line.contains("covers")) == [
+    "  Keep:      1 of 3 threads.",
+    "  Keep:      1 of 2 threads.",
+    "  Partial:   that covers only 2 of the 3 waiters of mutex 1.",
+  ]
 }
 
 test "nobody is called spare at a mutex that's stuck" {

@@ -23,7 +23,7 @@ pub fn write(process_id: Int, recording: Recording, ending: Ending, shows_pairs:
   ]
   if shows_pairs { sections.push(pair_table(recording, found.pairs)) }
   for index, group in found.groups {
-    sections.push(describe_group(recording, found.pairs, group, index + 1))
+    sections.push(describe_group(recording, found.pairs, listed, group, index + 1))
   }
 
   if found.groups.is_empty() {
@@ -190,7 +190,13 @@ fn pair_table(recording: Recording, pairs: Pairs) -> Text {
   unicode.format_table(rows, [:right, :right, :right, :right, :right, :left])
 }
 
-fn describe_group(recording: Recording, pairs: Pairs, group: Group, number: Int) -> Text {
+fn describe_group(
+  recording: Recording,
+  pairs: Pairs,
+  listed: [Mutex],
+  group: Group,
+  number: Int,
+) -> Text {
   ids = group.members.map(member => "{recording.threads[member].id}").join(" ")
   used = group.usage
   steady_share = used.length_near_one.float_seconds() / used.length.float_seconds()
@@ -201,7 +207,21 @@ fn describe_group(recording: Recording, pairs: Pairs, group: Group, number: Int)
     + "{percent(steady_share)} of their {seconds(used.length)} together.\n"
     + describe_sleeps(recording, group.members)
     + describe_speed(used, group.members.size)
+    + describe_cover(listed, group)
     + describe_assumption(recording, group)
+}
+
+// This comes right below the number to keep, which says nothing of waiters outside the group.
+fn describe_cover(listed: [Mutex], group: Group) -> Text {
+  var text = ""
+  for index, mutex in listed {
+    covered = mutexes.count_covered(group, mutex.waiters)
+    if 0 < covered < mutex.waiters.size {
+      text += "  Partial:   that covers only {covered} of the {mutex.waiters.size} waiters of mutex {index + 1}.\n"
+    }
+  }
+
+  text
 }
 
 // A rest on a futex can't be told from a wait at a fair lock, which gives each waiter its own too.

@@ -155,7 +155,7 @@ fn uneven_pairs() -> Pairs {
 test "a group is given its weakest evidence, and the share of its time near one processor" {
   used = Usage { length: 2s, length_near_one: 1.6s, ran: 1.8s, samples: 100, busy_samples: 90 }
   group = Group { members: [0, 1, 2], usage: used }
-  expect describe_group(mixed_program(), uneven_pairs(), group, 2).lines()[..4] == [
+  expect describe_group(mixed_program(), uneven_pairs(), [], group, 2).lines()[..4] == [
     "Group 2: 3 threads appear to take turns (100 101 102).",
     "  Overlap:   two were busy together 46 times, where chance predicts 200.",
     "  Each pair: at most 30% of the predicted overlap, with a chance of at most 1 in 1,000.",
