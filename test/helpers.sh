@@ -21,10 +21,19 @@ watch_command() {
   workload=$!
   sleep 0.3
   code=0
-  "$PROGRAM" "$workload" --for "$length" > out || code=$?
+  ${wrapper:-} "$PROGRAM" "$workload" --for "$length" > out || code=$?
   kill "$workload"
   wait "$workload" 2> /dev/null || true
   [ "$code" = 0 ]
+}
+
+# watch_private TIME THREADS WORK_US REST_US watches a lock without the right to debug it. It fails
+# if root can't give that right up.
+watch_private() {
+  [ "$(id -u)" != 0 ] || wrapper='setpriv --bounding-set=-sys_ptrace'
+  ${wrapper:-} true 2> /dev/null || { wrapper=; return 1; }
+  watch "$1" private "$2" "$3" "$4" || exit 1
+  wrapper=
 }
 
 # expect COUNT PATTERN checks how many lines of the report match.

@@ -23,6 +23,21 @@ expect 1 '^No group'
 
 watch 2s pinned 4 1000 100
 expect 4 'worker .* confined to one processor'
+expect 0 '^Mutex'
+
+watch 2s deadlock 2 0 0
+expect 2 '^Mutex [12]: 0x[0-9a-f]+ has 1 waiter '
+expect 2 "Advice: +it's stuck"
+expect 0 'spare|right to debug'
+
+# These workers are idle on a condition variable.
+watch 2s pool 8 2000 20000
+expect 0 '^Mutex'
+
+if watch_private 1s 8 2000 10000; then
+  expect 0 '^Mutex'
+  expect 1 'takes the right to debug the process'
+fi
 
 crowd=$(($(nproc) * 4))
 watch 2s free "$crowd" 1000 0
@@ -33,10 +48,12 @@ expect 1 'waiting for a processor may have hidden turns'
 watch 3s churn 3 100 0
 expect 1 '^Watched process [0-9]+ for 3\.[0-9] s: '
 expect 1 '^Of that, .* went to threads that started or ended unseen'
+expect 0 'right to debug'
 
 # Nor has the process ended, though a listing finds no thread that's still alive.
 watch 2s relay 1 300 0
 expect 1 '^Watched process [0-9]+ for 2\.[0-9] s: '
+expect 0 'right to debug'
 
 # However long it takes to list the threads, none can run for more than all of the time.
 watch 3s one-busy 2000 1000 0
@@ -67,6 +84,8 @@ watch_lock() {
   expect 4 'worker .* group 1$'
   expect 1 "Keep: +$3 of 4 threads"
   expect 1 'Lock: +likely'
+  expect 1 '^Mutex 1: 0x[0-9a-f]+ has 4 waiters '
+  expect 1 'all of its waiters are in group 1'
 }
 
 watch_lock 5000 100 1

@@ -14,6 +14,16 @@
 //   doze       like pause, but from 3.8 s to 5.3 s, and they keep waking to check the time
 //   part       like lock, but they compute for REST_US outside the mutex, and never sleep
 //   crowded    like lock, but the last two compute all the time, and share nothing
+//   tight      like lock, but each takes the mutex again at once
+//   batches    like lock, but they all sleep in every other 2 s
+//   mixed      like lock, but in every other 2 s they compute without the mutex
+//   nap        like lock, but each also sleeps for WORK_US while holding it, and the last third
+//              have a mutex of their own
+//   nap-pi     like nap, but both mutexes inherit priority
+//   hang       like lock, but its holder sleeps for good from 4.3 s after the start
+//   deadlock   two threads each hold the mutex that the other wants
+//   private    like lock, but only a user who may debug any process may debug this one
+//   pool       they wait on a condition variable, and the main thread hands out a job each REST_US
 //   pinned     like lock, on one processor
 //   one-busy   the first is free, and the rest sleep for good
 //   free       they share nothing
@@ -29,6 +39,7 @@
 #include <stdlib.h>
 #include <string.h>
 #include <sys/file.h>
+#include <sys/prctl.h>
 #include <sys/sem.h>
 #include <sys/wait.h>
 #include <time.h>
@@ -37,6 +48,8 @@
 static const char *kind;
 static long threads, work_us, rest_us, start_us;
 static pthread_mutex_t locks[2] = {PTHREAD_MUTEX_INITIALIZER, PTHREAD_MUTEX_INITIALIZER};
+static pthread_cond_t has_jobs = PTHREAD_COND_INITIALIZER;
+static long jobs;
 static int semaphore;
 
 static int is(const char *name) { return strcmp(kind, name) == 0; }
@@ -55,6 +68,25 @@ static void compute(long us) {
 }
 
 static long age_us(void) { return micros(CLOCK_MONOTONIC) - start_us; }
+
+static long vary(long us, unsigned *seed) { return us / 2 + rand_r(seed) % (us + 1); }
+
+static void take_job(void) {
+  pthread_mutex_lock(&locks[0]);
+  while (jobs == 0) pthread_cond_wait(&has_jobs, &locks[0]);
+  jobs--;
+  pthread_mutex_unlock(&locks[0]);
+}
+
+static void hand_out_jobs(void) {
+  for (unsigned seed = 1; age_us() < 60000000; usleep(vary(rest_us, &seed))) {
+    pthread_mutex_lock(&locks[0]);
+    jobs++;
+    pthread_mutex_unlock(&locks[0]);
+    pthread_cond_signal(&has_jobs);
+  }
+  exit(0);
+}
 
 static void lock_range(int file, short type) {
   fcntl(file, F_OFD_SETLKW, &(struct flock){.l_type = type});
@@ -95,18 +127,36 @@ static void *relay(void *unused) {
 static void *worker(void *argument) {
   long number = (long)argument;
   unsigned seed = number * 7919 + 1;
-  pthread_mutex_t *lock = &locks[is("two-locks") ? number % 2 : 0];
+  int naps = is("nap") || is("nap-pi"), hangs = is("hang");
+  pthread_mutex_t *lock = &locks[is("two-locks") ? number % 2 : naps && number * 3 >= threads * 2];
   int file = is("file-lock") || is("range-lock") ? open("lock", O_RDWR | O_CREAT, 0600) : -1;
   pthread_setname_np(pthread_self(), "worker");
   while (is("one-busy") && number > 0) pause();
   while (is("crowded") && number >= threads - 2) compute(work_us);
+  if (is("deadlock")) {
+    pthread_mutex_lock(&locks[number]);
+    usleep(100000);
+    pthread_mutex_lock(&locks[1 - number]);
+  }
+  if (is("tight")) {
+    for (;;) {
+      pthread_mutex_lock(lock);
+      compute(vary(work_us, &seed));
+      pthread_mutex_unlock(lock);
+    }
+  }
   for (;;) {
-    long work = work_us / 2 + rand_r(&seed) % (work_us + 1);
-    long rest = rest_us / 2 + rand_r(&seed) % (rest_us + 1);
+    long work = vary(work_us, &seed), rest = vary(rest_us, &seed);
+    long into_cycle = is("batches") || is("mixed") ? age_us() % 4000000 : 0;
+    if (is("batches") && into_cycle >= 2000000) usleep(4000000 - into_cycle);
     if (is("pause") && age_us() > 3800000 && age_us() < 6799000) usleep(6800000 - age_us());
     while (is("doze") && age_us() > 3800000 && age_us() < 5300000) usleep(1000);
-    if (is("free") || is("one-busy")) {
+    if (is("free") || is("one-busy") || (is("mixed") && into_cycle >= 2000000)) {
       compute(work);
+    } else if (is("pool")) {
+      take_job();
+      compute(work);
+      continue;
     } else if (is("phases")) {
       while (micros(CLOCK_MONOTONIC) / 400000 % threads == number) compute(work);
     } else if (is("churn")) {
@@ -133,6 +183,8 @@ static void *worker(void *argument) {
     } else {
       pthread_mutex_lock(lock);
       compute(work);
+      if (naps) usleep(vary(work_us, &seed));
+      while (hangs && age_us() > 4300000) pause();
       pthread_mutex_unlock(lock);
     }
     if (is("part")) compute(rest);
@@ -148,11 +200,13 @@ int main(int count, char **arguments) {
   work_us = atol(arguments[3]);
   rest_us = atol(arguments[4]);
   start_us = micros(CLOCK_MONOTONIC);
-  if (is("inherit")) {
+  if (is("private") && prctl(PR_SET_DUMPABLE, 0) != 0) return 1;
+  if (is("inherit") || is("nap-pi")) {
     pthread_mutexattr_t attributes;
     pthread_mutexattr_init(&attributes);
     pthread_mutexattr_setprotocol(&attributes, PTHREAD_PRIO_INHERIT);
     pthread_mutex_init(&locks[0], &attributes);
+    pthread_mutex_init(&locks[1], &attributes);
   }
   if (is("semaphore")) {
     semaphore = semget(IPC_PRIVATE, 1, 0600);
@@ -172,6 +226,7 @@ int main(int count, char **arguments) {
     if (pthread_create(&thread, NULL, is("relay") ? relay : worker, (void *)number) != 0) return 1;
   }
   if (is("relay")) pthread_exit(NULL);
+  if (is("pool")) hand_out_jobs();
   sleep(60);
   if (is("semaphore")) remove_semaphore_and_exit(0);
 }

@@ -1,0 +1,58 @@
+#!/bin/sh
+# Real threads that wait for mutexes. This needs a quiet machine: PROGRAM=$PWD/tmp/main slow/mutexes.sh
+set -eu
+
+test_folder=$(cd "$(dirname "$0")/../test" && pwd)
+scratch=$(mktemp -d)
+trap 'rm -r "$scratch"' EXIT
+cd "$scratch"
+. "$test_folder/helpers.sh"
+
+# expect_mutex NUMBER WAITERS SHARE AVERAGE ADVICE checks one mutex. All but NUMBER are patterns.
+expect_mutex() {
+  grep -A 2 "^Mutex $1: " out | tr '\n' ' ' |
+    grep -qE "has ($2) waiters? .* in ($3)% of the samples, with ($4) waiting .*Advice: +($5)" ||
+    { echo "expected mutex $*, in:"; cat out; exit 1; }
+}
+
+watch 10s tight 8 2000 0
+expect 1 '^Mutex'
+if grep -q 'has 7 waiters' out; then waiters=7 spare=6; else waiters=8 spare='[67]'; fi
+expect_mutex 1 "$waiters" '9[6-9]|100' '6\.[5-9]|7\.0' "at least $spare of"
+expect "$waiters" 'worker .* waits for mutex 1$'
+
+watch 10s part 8 2000 1500
+expect 1 '^No group'
+expect 1 '^Mutex'
+expect_mutex 1 8 '.*' '5\.[6-9]|6\.[0-4]' 'at least [56] of'
+
+watch 10s batches 8 2000 100
+expect 1 '^Mutex'
+if grep -q '^Group 1: 8 threads' out; then advice='all of .* group 1'; else advice='at least [5-7] of'; fi
+expect_mutex 1 8 '3[5-9]|[45].|6[0-5]' '.*' "$advice"
+
+watch 10s mixed 4 2000 100
+expect_mutex 1 4 '.*' '.*' 'none of'
+
+for kind in nap nap-pi; do
+  watch 10s "$kind" 12 5000 100
+  expect_mutex 1 8 '.*' '.*' 'at least [67] of'
+  expect_mutex 2 4 '.*' '.*' 'at least [23] of'
+done
+
+for workload_line in 'pool 8 2000 2500' 'pinned 8 2000 100' 'lock 8 2000 80000' 'free 16 2000 0'; do
+  watch 10s $workload_line
+  expect 0 '^Mutex'
+done
+expect 1 'waiting for a processor may have hidden turns'
+
+watch 10s hang 8 2000 100
+expect_mutex 1 '7|8' '.*' '.*' "it's stuck"
+expect 0 'spare'
+
+watch 10s lock 8 2000 10000
+expect 1 '^Mutex'
+advice='none of|at least [12] of'
+if grep -q '^Group 1: 8 threads' out; then advice='all of .* group 1'; fi
+if grep -q '^Group 1: 7 threads' out; then expect 1 'covers only 7 of the 8 waiters'; fi
+expect_mutex 1 8 '.*' '1\.[5-9]|2\..|3\.0' "$advice"
