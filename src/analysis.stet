@@ -31,7 +31,7 @@ spec fn are_all_rivals(pairs: Pairs, members: [Size]) -> Bool {
   }
 }
 
-spec fn are_distinct(threads: [Size]) -> Bool {
+pub spec fn are_distinct(threads: [Size]) -> Bool {
   every later in 0..threads.size {
     every earlier in 0..later { threads[earlier] != threads[later] }
   }

@@ -1,7 +1,12 @@
 // Finds the mutexes that threads were often seen waiting for. Threads are named by their position
 // in the recording.
-import ./analysis { Group }
-import ./recording { Recording, Thread }
+import ./analysis { Group, are_distinct }
+import ./mutexes_spec {
+  busy_by_sample, has_all, in_use, is_first_that_fits, is_measured, is_most_spare, is_safe,
+  is_waiter, is_waiting, seems_stuck, waiting_at, waiting_by_sample, were_mostly_waiting,
+  while_in_use,
+}
+import ./recording { Recording, Thread, Wait }
 import ./standing
 import ./usage
 
@@ -27,6 +32,27 @@ data Tally { waiters: List<Size> = [], samples: Int = 0 }
 
 // Returns the most waited for first.
 pub fn list(recording: Recording, groups: [Group]) -> List<Mutex> {
+  // Each waiter was recorded waiting for its mutex, is neither confined nor starved, and counts
+  // once.
+  claim every mutex in result {
+    are_distinct(mutex.waiters)
+      and every waiter in mutex.waiters { is_waiter(recording, waiter, mutex.address) }
+  }
+
+  // No such thread is left out.
+  claim every mutex in result {
+    every index: Size {
+      if is_waiter(recording, index, mutex.address) { mutex.waiters.has(index) }
+    }
+  }
+
+  claim every mutex in result { is_measured(recording, groups, mutex) }
+  claim every mutex in result { is_safe(recording, mutex) }
+  claim every mutex in result {
+    mutex.samples_waited >= 50
+      and 10 * mutex.samples_waited >= recording.windows.sum(window => window.samples)
+  }
+
   samples = recording.samples()
   var listed = List<Mutex>()
   for address, tally in tally_waits(recording) {
@@ -44,12 +70,58 @@ fn is_often(samples_waited: Int, samples: Int) -> Bool {
   samples_waited >= min_samples_waited and samples_waited * 10 >= samples
 }
 
+spec fn is_ascending(waiters: [Size]) -> Bool {
+  every later in 0..waiters.size {
+    every earlier in 0..later { waiters[earlier] < waiters[later] }
+  }
+}
+
+spec fn is_tallied(tallies: Map<Int, Tally>, address: Int, index: Size) -> Bool {
+  tallies.get(address) is some(tally) and tally.waiters.has(index)
+}
+
+spec fn has_waiters_before(recording: Recording, tallies: Map<Int, Tally>, end: Size) -> Bool {
+  every index: Size {
+    every address: Int {
+      if index < end and is_waiter(recording, index, address) {
+        is_tallied(tallies, address, index)
+      }
+    }
+  }
+}
+
 fn tally_waits(recording: Recording) -> Map<Int, Tally> {
+  claim every address, tally in result {
+    are_distinct(tally.waiters)
+      and every waiter in tally.waiters { is_waiter(recording, waiter, address) }
+  }
+
+  claim has_waiters_before(recording, result, recording.threads.size)
+
   var tallies = Map<Int, Tally>()
   for index, thread in recording.threads {
+    invariant every address, tally in tallies {
+      is_ascending(tally.waiters) and every waiter in tally.waiters {
+        waiter < index and is_waiter(recording, waiter, address)
+      }
+    }
+
+    invariant has_waiters_before(recording, tallies, index)
+
     if not may_be_waiter(recording, thread) { continue }
 
-    for wait in thread.waits {
+    for done, wait in thread.waits {
+      invariant every key, tally in tallies {
+        is_ascending(tally.waiters) and every waiter in tally.waiters {
+          waiter <= index and is_waiter(recording, waiter, key)
+        }
+      }
+
+      invariant has_waiters_before(recording, tallies, index)
+      invariant every earlier in thread.waits[..done] {
+        if earlier.mutex is some(key) { is_tallied(tallies, key, index) }
+      }
+
       address = wait.mutex else continue
       edit tally = tallies.get_or_insert(address, Tally {})
       if tally.waiters.last() != index { tally.waiters.push(index) }
@@ -66,6 +138,9 @@ fn may_be_waiter(recording: Recording, thread: Thread) -> Bool {
 }
 
 fn measure(recording: Recording, groups: [Group], address: Int, waiters: [Size]) -> Mutex {
+  claim result.address == address and result.waiters == waiters
+  claim is_measured(recording, groups, result) and is_safe(recording, result)
+
   waiting = count_waiting(recording, address, waiters)
   Mutex {
     address,
@@ -78,18 +153,51 @@ fn measure(recording: Recording, groups: [Group], address: Int, waiters: [Size])
 
 // Returns how many were waiting at each sample of the watch.
 fn count_waiting(recording: Recording, address: Int, waiters: [Size]) -> List<Int> {
+  claim result == waiting_by_sample(recording, address, waiters)
+
   var waiting = List.filled(recording.samples(), 0)
-  for waiter in waiters {
-    for wait in recording.threads[waiter].waits {
-      if wait.mutex != address { continue }
-      for sample in wait.start..wait.end { waiting[sample] += 1 }
+  for done, waiter in waiters {
+    invariant every sample, threads in waiting {
+      threads == waiting_at(recording, address, waiters[..done], sample)
     }
+
+    add_marks(edit waiting, mark_waits(recording.threads[waiter].waits, address, waiting.size))
   }
 
   waiting
 }
 
+fn mark_waits(waits: [Wait], address: Int, samples: Size) -> List<Bool> {
+  claim result.size == samples
+  claim every sample, mark in result { mark == is_waiting(waits, address, sample) }
+
+  var marks = List.filled(samples, false)
+  for done, wait in waits {
+    invariant every sample, mark in marks { mark == is_waiting(waits[..done], address, sample) }
+
+    if wait.mutex == address { marks[wait.start..wait.end].fill(true) }
+  }
+
+  marks
+}
+
+fn add_marks(edit counts: [Int], marks: [Bool]) {
+  require marks.size == counts.size
+  claim every at, count in counts {
+    count == (old counts)[at] + if marks[at] { 1 } else { 0 }
+  }
+
+  for at, mark in marks {
+    if mark { counts[at] += 1 }
+  }
+}
+
 fn advise(recording: Recording, groups: [Group], waiters: [Size], waiting: [Int]) -> Advice {
+  claim is_first_that_fits(recording, groups, waiters, waiting, result)
+  claim if result is :spare(spare) and spare > 0 {
+    were_mostly_waiting(in_use(recording, waiters, waiting), spare)
+  }
+
   if is_stuck(recording, waiters, waiting) { return :stuck }
   if groups.find_where(group => count_covered(group, waiters) == waiters.size) is some(index) {
     return :group(index)
@@ -99,11 +207,15 @@ fn advise(recording: Recording, groups: [Group], waiters: [Size], waiting: [Int]
 }
 
 pub fn count_covered(group: Group, waiters: [Size]) -> Size {
+  claim (result == waiters.size) == has_all(group, waiters)
+
   waiters.count(waiter => group.members.has(waiter))
 }
 
 // A thread that's waiting at the end, and hasn't run for a second, has waited all through it.
 fn is_stuck(recording: Recording, waiters: [Size], waiting: [Int]) -> Bool {
+  claim result == seems_stuck(recording, waiters, waiting)
+
   quiet_from = recording.length() - stuck_time
   quiet_from >= 0s
     and waiting.last() is some(at_end)
@@ -113,25 +225,43 @@ fn is_stuck(recording: Recording, waiters: [Size], waiting: [Int]) -> Bool {
 
 // Leaves out the samples in which the mutex wasn't in use, since no waiter was busy or waiting.
 fn waiting_in_use(recording: Recording, waiters: [Size], waiting: [Int]) -> List<Int> {
+  claim result == in_use(recording, waiters, waiting)
+
   var is_busy = List<Bool>()
   for index in 0..recording.windows.size {
+    invariant is_busy == busy_by_sample(recording, waiters, index)
+
     is_busy.append(usage.mark_busy_samples(recording, waiters, index))
   }
 
-  var in_use = List<Int>()
+  var kept = List<Int>()
   for sample, threads in waiting {
-    if threads > 0 or is_busy[sample] { in_use.push(threads) }
+    invariant kept == while_in_use(waiting, is_busy, sample)
+
+    if threads > 0 or is_busy[sample] { kept.push(threads) }
   }
 
-  in_use
+  kept
 }
 
 // Finds the most threads, short of all, that were waiting but for an average shortfall of under
 // 0.1.
-fn count_spare(in_use: [Int], waiters: Size) -> Size {
+fn count_spare(waiting: [Int], waiters: Size) -> Size {
+  claim is_most_spare(waiting, waiters, result)
+  claim if result > 0 { were_mostly_waiting(waiting, result) }
+
   var spare: Size = 0
-  while spare + 1 < waiters and shortfall(in_use, spare + 1) * 10 < in_use.size { spare += 1 }
+  while spare + 1 < waiters and shortfall(waiting, spare + 1) * 10 < waiting.size { spare += 1 }
+  proof each_miss_falls_short(waiting, spare)
   spare
 }
 
-fn shortfall(in_use: [Int], spare: Int) -> Int { in_use.sum(threads => max(spare - threads, 0)) }
+// A sample in which too few were waiting adds at least 1 to the shortfall.
+proof fn each_miss_falls_short(waiting: [Int], spare: Int) {
+  claim waiting.size - waiting.count(threads => threads >= spare)
+    <= waiting.sum(threads => max(spare - threads, 0))
+
+  if waiting.size > 0 { each_miss_falls_short(waiting[..waiting.size - 1], spare) }
+}
+
+fn shortfall(waiting: [Int], spare: Int) -> Int { waiting.sum(threads => max(spare - threads, 0)) }

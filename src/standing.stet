@@ -30,8 +30,18 @@ pub spec fn may_be_compared(recording: Recording, thread: Thread) -> Bool {
   could_run_freely(recording, thread) and thread.busy_samples() >= 10
 }
 
+// The table says that such a thread is "mostly waiting for a processor".
+pub spec fn is_starved(recording: Recording, thread: Thread) -> Bool {
+  queued = max(thread.waited(), time_seen_busy(recording, thread) - thread.ran())
+  thread.fewest_processors > 1
+    and thread.busy_samples() >= 10
+    and queued > thread.ran()
+    and queued * 100 >= recording.length()
+}
+
 pub fn of(recording: Recording, thread: Thread) -> Standing {
   claim (result is :candidate) == may_be_compared(recording, thread)
+  claim (result is :starved) == is_starved(recording, thread)
 
   // Two threads can't be expected to overlap more often than either one is busy.
   if thread.busy_samples() < min_expected_overlaps { return :seldom_busy }
