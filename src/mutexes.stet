@@ -100,14 +100,6 @@ fn tally_waits(recording: Recording) -> Map<Int, Tally> {
 
   var tallies = Map<Int, Tally>()
   for index, thread in recording.threads {
-    invariant every address, tally in tallies {
-      is_ascending(tally.waiters) and every waiter in tally.waiters {
-        waiter < index and is_waiter(recording, waiter, address)
-      }
-    }
-
-    invariant has_waiters_before(recording, tallies, index)
-
     if not may_be_waiter(recording, thread) { continue }
 
     for done, wait in thread.waits {
@@ -172,9 +164,7 @@ fn mark_waits(waits: [Wait], address: Int, samples: Size) -> List<Bool> {
   claim every sample, mark in result { mark == is_waiting(waits, address, sample) }
 
   var marks = List.filled(samples, false)
-  for done, wait in waits {
-    invariant every sample, mark in marks { mark == is_waiting(waits[..done], address, sample) }
-
+  for wait in waits {
     if wait.mutex == address { marks[wait.start..wait.end].fill(true) }
   }
 

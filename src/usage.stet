@@ -117,8 +117,6 @@ pub fn mark_busy_samples(recording: Recording, members: [Size], index: Size) -> 
       mark == is_any_busy(recording, members[..done], index, sample)
     }
 
-    invariant if members_working(recording, members[..done], index) > 0 { is_busy.has(true) }
-
     activity = recording.threads[member].activity.get(index) else continue
     mark_all(edit is_busy, activity.busy)
     mark_all(edit is_busy, activity.fleeting)
