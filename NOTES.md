@@ -1,7 +1,7 @@
 # Notes
 
 ## Open questions
-- Should anything more be done about other sleeps that are a plain futex wait for the value 2? They count as waiting for a mutex, since the call is the same. So with musl, whose condition variables wait that way, an idle pool would be listed as stuck mutexes with one waiter each, which rule 15 is meant to prevent. With glibc an idle pool isn't listed.
+- Is this the total that you want when pieces of advice name the same threads? Adding them up counts those threads twice. A group of 7 with "Keep: 1", inside a mutex with 7 of 8 spare, would give "13 of 8", against rules 6 and 14. With "Keep: 4" and 4 spare it would leave one thread where both say that four are needed. So those give 7 and 4, by the rules on the total below. Two mutexes with 3 spare each among the same 8 waiters still give 6, as the ticket says. That's right if they're in use together, but too many if they're used in separate phases by threads that hardly compute.
 
 ## Rules that must always hold
 1. A thread that's confined to one processor is never blamed on a lock.
@@ -19,10 +19,14 @@
 13. A thread that's confined to one processor, or mostly waiting for one, is never named as a waiter and adds to no mutex's figures.
 14. K threads are called spare only if at least K were waiting at once in nine tenths of the samples in use. A mutex's waiters are never all called spare.
 15. No other kind of sleep counts as waiting for a mutex, so an idle pool is never blamed.
+16. The total never changes anything that's printed above it.
+17. A group whose waits couldn't be seen never adds to the total.
 
 Rules 8 and 9 go by the rule on sleep: all sleep on a futex, a file lock or a System V semaphore is waiting for a turn, even if it's really a rest, and any other sleep is part of the job.
 
-Rules 13 to 15 go by the rule on mutexes: a thread waits for one when it's asleep in a plain futex wait for the value 2, or on a futex lock that inherits priority.
+Rules 13 to 15 go by the rule on mutexes: a thread waits for one when it's asleep in a plain futex wait for the value 2, or on a futex lock that inherits priority. Any other sleep that makes the same call, as musl's condition variables do, counts too.
+
+Rules 6 and 14 hold for the total too: it never takes all of a group's threads, or all of a listed mutex's waiters.
 
 ## Other rules
 - "Far less often than chance" is at most half as often.
@@ -62,6 +66,8 @@ Rules 13 to 15 go by the rule on mutexes: a thread waits for one when it's aslee
 - A waiter that's busy at only the first of a sample's two reads still puts its mutex in use.
 - A waiter "ran" in the last second if a sample in it found the thread busy, ended or with more running time, or if it was found in that second, after the watch began. So a hung process that's killed during the watch isn't called stuck.
 - Once the kernel has refused to show what a live thread waits for, it isn't asked again. Mutexes that were seen before that are still listed. If no thread sleeps, nothing is refused.
+- The total counts each thread once. The mutexes' spare waiters are picked first, in their order, and then each group's threads. Each starts with the threads that the fewest other pieces of advice would drop.
+- A member that's already counted as a spare waiter is one of its group's threads beyond the number to keep. A waiter that's already counted for another mutex is one of this mutex's spare waiters only if adding them all would leave it no waiter.
 - `--pairs` leaves out pairs in separate phases, and threads that were set aside.
 - Each thread takes two open files. If the system's limit is too low for that, the watch fails and says so.
 - A sample takes a few microseconds for each thread, and a few more for each that has just fallen asleep, so a process with thousands gets fewer samples than `--every` asks for.
