@@ -18,8 +18,10 @@ expect_mutex() {
 watch 10s tight 8 2000 0
 expect 1 '^Mutex'
 if grep -q 'has 7 waiters' out; then waiters=7 spare=6; else waiters=8 spare='[67]'; fi
-expect_mutex 1 "$waiters" '9[6-9]|100' '6\.[5-9]|7\.0' "at least $spare of"
-expect "$waiters" 'worker .* waits for mutex 1$'
+advice="at least $spare of" finding='waits for mutex 1'
+if grep -q '^Group 1: 8 threads' out; then advice='all of .* group 1' finding='group 1'; fi
+expect_mutex 1 "$waiters" '9[6-9]|100' '6\.[5-9]|7\.0' "$advice"
+expect "$waiters" "worker .* $finding\$"
 
 watch 10s part 8 2000 1500
 expect 1 '^No group'
