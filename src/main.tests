@@ -124,6 +124,27 @@ test "a signal ends the watch with a report" with scenarios {
   })
 }
 
+const warning_and_total = "as on a busy machine or with very short turns.\n"
+  + "\nIn all, nothing shows that any thread can go.\n"
+
+test "the total comes after the warnings, however the watch ends" with scenarios {
+  with_process(() => {
+    sim.set_max_delay(0s)  // Late reads would leave too few samples for a warning.
+    for id in 71..=86 { add_thread(id, "worker", "R") }
+    command = start_command("70 --for 4s --every 20ms{each("", " --pairs")}")
+    _ = tasks.sleep(3s)
+    ending = each("", ", until interrupted", ", until it ended")
+    if ending.contains("interrupted") { command.signal(:int) }
+    if ending.contains("ended") {
+      for id in 70..=86 { add_thread(id, "worker", "Z") }
+    }
+
+    expect command.wait_for_exit(2s) == 0
+    expect command.stdout().contains(" s{ending}: 17 threads used ")
+    expect command.stdout().ends_with(warning_and_total)
+  })
+}
+
 test "a process is running, though its first thread has ended and the next was missed"
     with scenarios {
   with_process(() => {

@@ -36,6 +36,8 @@ test "the whole report" {
       Waited:    in 26% of the samples, with 0.3 waiting on average.
       Advice:    none of its waiters was shown to be spare.
 
+    In all, nothing shows that any thread can go.
+
     """
 }
 
@@ -62,6 +64,8 @@ test "a mutex whose waiters are one group names it, and calls none spare" {
     Mutex 1: 0x4040 has 8 waiters (100 101 102 103 104 105 106 107).
       Waited:    in 100% of the samples, with 7.0 waiting on average.
       Advice:    all of its waiters are in group 1, whose number to keep stands.
+
+    In all, at least 7 of 8 threads can go.
 
     """)
 }
@@ -94,6 +98,11 @@ test "a group says nothing of a mutex that none of its members wait for" {
 
 test "nobody is called spare at a mutex that's stuck" {
   text = report_on(record_doings(8, 1000, (_, _) => :waiting(0x4040)))
-  expect text.ends_with("  Advice:    it's stuck, as in a deadlock or a very long hold.\n")
+  expect text.ends_with("""
+      Advice:    it's stuck, as in a deadlock or a very long hold.
+
+    In all, nothing shows that any thread can go. 1 mutex is stuck.
+
+    """)
   expect not text.contains("spare")
 }

@@ -22,7 +22,9 @@ test "threads that rest for five times as long as they hold a mutex are worth ke
   }
 
   expect outcome.report.contains(" of that speed comes from overlapping waits")
-  expect not outcome.report.contains("at least")
+  (above, last_line) = outcome.report.cut_text("\nIn all, ")
+  expect not above.contains("at least")
+  expect last_line == "at least {8.0 - outcome.keep()} of 9 threads can go.\n"
 }
 
 test "a rest of half the hold is worth a second thread" {
@@ -96,6 +98,7 @@ test "if the kernel hides where they sleep, the figures are lower bounds" {
   expect outcome.report.contains("so they run at least 1.0")
   expect outcome.report.contains("their waits couldn't be seen")
   expect outcome.report.contains("Keep:      at least 1 of 8 threads.")
+  expect outcome.report.ends_with("\n\nIn all, nothing shows that any thread can go.\n")
 }
 
 // Each of these is a kernel function that such a sleep has been shown in.

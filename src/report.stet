@@ -9,6 +9,7 @@ import ./recording { Recording, processors }
 import ./sampler { Ending }
 import ./sleeps { Hint }
 import ./standing
+import ./surplus
 import ./totals
 import ./usage { Usage }
 
@@ -58,6 +59,7 @@ pub fn write(process_id: Int, recording: Recording, ending: Ending, shows_pairs:
     )
   }
 
+  sections.push(describe_total(recording, found.groups, listed))
   sections.join("\n")
 }
 
@@ -319,6 +321,22 @@ fn describe_advice(advice: Advice) -> Text {
     :spare(1) => "at least 1 of its waiters is spare"
     :spare(threads) => "at least {threads} of its waiters are spare"
   }
+}
+
+fn describe_total(recording: Recording, groups: [Group], listed: [Mutex]) -> Text {
+  can_go = surplus.count(groups)
+  var text = if can_go == 0 {
+    "In all, nothing shows that any thread can go."
+  } else {
+    "In all, at least {can_go.with_commas()} of {recording.threads.size.with_commas()} threads can go."
+  }
+
+  stuck = listed.count(mutex => mutex.advice is :stuck)
+  if stuck > 0 {
+    text += " {stuck.with_noun("mutex is", "mutexes are")} stuck."
+  }
+
+  text + "\n"
 }
 
 // Rounds a chance up to a power of ten. Below one in a billion, the model is the larger doubt.

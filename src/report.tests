@@ -38,6 +38,8 @@ test "the whole report" {
       Keep:      1 of 3 threads.
       Assumed:   this takes futex sleep for waiting for a turn, and more may be worth keeping if they also rest there, as in timed waits.
 
+    In all, at least 2 of 6 threads can go.
+
     """
 }
 
@@ -79,12 +81,15 @@ test "says why two threads that are never busy together aren't a group" {
     Some threads didn't swap back and forth within a window, so they weren't compared.
     If they may be taking slow turns, try a longer --window and --for.
 
+    In all, nothing shows that any thread can go.
+
     """)
 
   rare = report_on(4, (thread, sample) => sample % 25 == thread)
   expect rare.count("too little evidence") == 2
   expect rare.ends_with(
     "may settle them,\nwith a longer --window too if the threads seldom swap.\n"
+      + "\nIn all, nothing shows that any thread can go.\n"
   )
 
   var rng = random.new(1)
@@ -139,7 +144,8 @@ test "gives no advice about two pools that follow each other, if both were found
   holders = made_up.holders(edit rng, 2, 1, 8)
   recording =
     made_up.record(4, 8, (thread, sample) => holders[sample] + sample / 1000 * 2 == thread)
-  expect write(100, recording, :finished, false).ends_with("Keep:      1 of 2 threads.\n")
+  expect write(100, recording, :finished, false)
+    .ends_with("Keep:      1 of 2 threads.\n\nIn all, at least 2 of 4 threads can go.\n")
 }
 
 // Threads 0 to 2 are all rivals, and each pair has different evidence.
