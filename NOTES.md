@@ -26,7 +26,7 @@ Rules 8 and 9 go by the rule on sleep: all sleep on a futex, a file lock or a Sy
 
 Rules 13 to 15 go by the rule on mutexes: a thread waits for one when it's asleep in a plain futex wait for the value 2, or on a futex lock that inherits priority. Any other sleep that makes the same call, as musl's condition variables do, counts too.
 
-Rules 6 and 14 hold for the total too: it never takes all of a group's threads, or all of a listed mutex's waiters.
+Rules 6 and 14 hold for the total too: it never takes all of a group's threads, or all the waiters of a mutex that says how many are spare.
 
 ## Other rules
 - "Far less often than chance" is at most half as often.

@@ -90,3 +90,99 @@ test "a stuck mutex is mentioned after the threads that can go" {
     "In all, at least 3 of 7 threads can go. 1 mutex is stuck.",
   ]
 }
+
+test "a group's number to keep stands, though two of its members end up deadlocked" {
+  var rng = random.new(1)
+  holders = made_up.holders(edit rng, 4, 1, 8)
+  recording = record_doings(4, 2000, (thread, sample) => {
+    if sample >= 1000 and thread < 2 { return :waiting(0x50 + thread) }
+    if sample < 1000 and holders[sample] == thread { :busy } else { :waiting(0x40) }
+  })
+
+  expect advice_on(recording).last()
+    == "In all, at least 3 of 4 threads can go. 3 mutexes are stuck."
+}
+
+// Threads take turns at the mutex, one sample each, and sleep while they hold it.
+fn nap_in_turn(thread: Int, threads: Int, sample: Int, address: Int) -> made_up.Doing {
+  if sample % threads == thread { :resting } else { :waiting(address) }
+}
+
+test "each mutex adds its spare waiters" {
+  recording = record_doings(13, 1000, (thread, sample) => match thread {
+    0..=7 => nap_in_turn(thread, 8, sample, 0x40)
+    8..=11 => nap_in_turn(thread - 8, 4, sample, 0x50)
+    else => :resting
+  })
+
+  expect advice_on(recording) == [
+    "at least 7 of its waiters are spare.",
+    "at least 3 of its waiters are spare.",
+    "In all, at least 10 of 13 threads can go.",
+  ]
+}
+
+test "groups and mutexes add up, and idle threads are in the count" {
+  recording = record_four_and(2008, (thread, sample) => {
+    if thread < 8 { nap_in_turn(thread / 2, 4, sample, 0x40) } else { :resting }
+  })
+
+  expect advice_on(recording) == [
+    "1 of 4 threads.",
+    "at least 6 of its waiters are spare.",
+    "In all, at least 9 of 2,012 threads can go.",
+  ]
+}
+
+test "a thread that once strayed to another pool's mutex takes nothing from the total" {
+  strays = each(1, 4, 12)
+  recording = record_doings(12, 1000, (thread, sample) => {
+    is_straying = sample == 500 and thread < strays
+    if thread < 8 {
+      return nap_in_turn(thread, 8, sample, if is_straying { 0x50 } else { 0x40 })
+    }
+
+    nap_in_turn(thread - 8, 4, sample, if is_straying { 0x40 } else { 0x50 })
+  })
+
+  expect advice_on(recording).last() == "In all, at least 10 of 12 threads can go."
+}
+
+test "the same threads aren't counted again for a mutex that they go on to" {
+  (waiting, total) = each((7, "7 of 8"), (5, "5 of 8"), (4, "4 of 8"))
+  recording = record_doings(8, 1000, (thread, sample) => {
+    if (thread + sample) % 8 < waiting { :waiting(0x40 + sample / 500) } else { :resting }
+  })
+
+  spare = "at least {waiting} of its waiters are spare."
+  expect advice_on(recording) == [spare, spare, "In all, at least {total} threads can go."]
+}
+
+test "the same threads' waits at two mutexes at once add up" {
+  recording = record_doings(8, 1000, (thread, sample) => match (thread + sample) % 8 {
+    0..=2 => :waiting(0x40)
+    3..=5 => :waiting(0x50)
+    else => :resting
+  })
+
+  spare = "at least 3 of its waiters are spare."
+  expect advice_on(recording) == [spare, spare, "In all, at least 6 of 8 threads can go."]
+}
+
+// Threads 0 to 6 take turns, and thread 7 only ever waits. Plain sums would be 13, 7 and 3.
+test "a group and a mutex that describe the same waiting aren't both counted in full" {
+  (keep, spare) = each((1, 7), (4, 4), (6, 2))
+  var rng = random.new(1)
+  holders = made_up.holders(edit rng, 7, 1, 20)
+  recording = record_doings(8, 5000, (thread, sample) => {
+    place = (thread - holders[sample]).floor_mod(7)
+    if thread == 7 or place >= keep { return :waiting(0x40) }
+    if place == 0 { :busy } else { :resting }
+  })
+
+  expect advice_on(recording) == [
+    "{keep} of 7 threads.",
+    "at least {spare} of its waiters are spare.",
+    "In all, at least {spare} of 8 threads can go.",
+  ]
+}

@@ -36,7 +36,7 @@ test "the whole report" {
       Waited:    in 26% of the samples, with 0.3 waiting on average.
       Advice:    none of its waiters was shown to be spare.
 
-    In all, nothing shows that any thread can go.
+    In all, at least 1 of 5 threads can go.
 
     """
 }
