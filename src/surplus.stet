@@ -6,7 +6,14 @@ import ./mutexes { Mutex }
 // A group's members or a mutex's waiters, and how many of them its advice lets go.
 data Pool { threads: List<Size>, surplus: Size }
 
-pub fn pick(groups: [Group], listed: [Mutex]) -> Set<Size> {
+pub fn count(groups: [Group], listed: [Mutex]) -> Size {
+  // A group whose waits were hidden lets no thread go, but it has to keep one. That can change
+  // which threads are picked, and mustn't lead to more.
+  seen = groups.filter(group => not group.usage.has_hidden_waits())
+  min(pick(groups, listed).size, pick(seen, listed).size)
+}
+
+fn pick(groups: [Group], listed: [Mutex]) -> Set<Size> {
   of_mutexes = listed.filter_map(pool_of)
   of_groups = groups.map(group => Pool { threads: group.members, surplus: beyond_keeping(group) })
   pools = of_mutexes + of_groups
