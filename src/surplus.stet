@@ -71,8 +71,12 @@ fn pick_from(edit picked: Set<Size>, threads: [Size], wanted: Int, pools: [Pool]
   goal = picked.size + wanted
   for thread in threads {
     if picked.size >= goal { return }
-    if pools.all(pool => pool.threads.any(other => other != thread and not picked.has(other))) {
-      picked.add(thread)
-    }
+    if not pools.any(pool => is_last_left(pool, thread, picked)) { picked.add(thread) }
   }
+}
+
+// Threads are mostly picked from the front, so one that's left is found soonest from the back.
+fn is_last_left(pool: Pool, thread: Size, picked: Set<Size>) -> Bool {
+  pool.threads.has(thread)
+    and pool.threads.last_where(other => other != thread and not picked.has(other)) is none
 }
