@@ -3,7 +3,7 @@ import random
 import ./mutexes { Advice }
 import ./usage { Usage, Waits }
 
-// `offers` has each group's or mutex's threads, and how many of them the ticket says that it adds.
+// `offers` has each group's or mutex's threads, and how many of them its advice lets go.
 data Drawn { groups: List<Group>, listed: List<Mutex>, offers: List<(List<Size>, Int)> }
 
 fn group_of(members: [Size], keep: Size, is_hidden: Bool) -> Group {
@@ -60,7 +60,7 @@ fn Drawn.has_room(self) -> Bool {
   })
 }
 
-test "the total is the ticket's sum if each piece of advice has enough threads of its own" (
+test "the total is the plain sum if each piece of advice has enough threads of its own" (
   seed: u64,
 ) {
   drawn = draw(seed)
