@@ -15,6 +15,10 @@ expect_mutex() {
     { echo "expected mutex $*, in:"; cat out; exit 1; }
 }
 
+# These add up what the report says above its total.
+spare_waiters() { awk '/Advice: +at least/ { sum += $4 } END { print sum + 0 }' out; }
+beyond_keeping() { awk '/Keep: +[0-9]/ { sum += $4 - $2 } END { print sum + 0 }' out; }
+
 watch 10s tight 8 2000 0
 expect 1 '^Mutex'
 if grep -q 'has 7 waiters' out; then waiters=7 spare=6; else waiters=8 spare='[67]'; fi
@@ -40,6 +44,7 @@ for kind in nap nap-pi; do
   watch 10s "$kind" 12 5000 100
   expect_mutex 1 8 '.*' '.*' 'at least [67] of'
   expect_mutex 2 4 '.*' '.*' 'at least [23] of'
+  expect_total "at least $(spare_waiters) of 13 threads can go."
 done
 
 for workload_line in 'pool 8 2000 2500' 'pinned 8 2000 100' 'lock 8 2000 80000' 'free 16 2000 0'; do
@@ -47,10 +52,19 @@ for workload_line in 'pool 8 2000 2500' 'pinned 8 2000 100' 'lock 8 2000 80000' 
   expect 0 '^Mutex'
 done
 expect 1 'waiting for a processor may have hidden turns'
+expect_total "$nothing"
+
+wrapper='timeout --preserve-status --signal INT 3'
+watch 10s free 16 2000 0
+wrapper=
+expect 1 'until interrupted'
+expect 1 'waiting for a processor may have hidden turns'
+expect_total "$nothing"
 
 watch 10s hang 8 2000 100
 expect_mutex 1 '7|8' '.*' '.*' "it's stuck"
 expect 0 'spare'
+expect 1 '^In all, .* 1 mutex is stuck\.$'
 
 watch 10s lock 8 2000 10000
 expect 1 '^Mutex'
@@ -58,3 +72,11 @@ advice='none of|at least [12] of'
 if grep -q '^Group 1: 8 threads' out; then advice='all of .* group 1'; fi
 if grep -q '^Group 1: 7 threads' out; then expect 1 'covers only 7 of the 8 waiters'; fi
 expect_mutex 1 8 '.*' '1\.[5-9]|2\..|3\.0' "$advice"
+if grep -q '^Group 1: 8 threads' out; then
+  expect_total "at least $(beyond_keeping) of 9 threads can go."
+fi
+
+if watch_private 10s 8 2000 10000; then
+  if grep -q '^Group 1: 8 threads' out; then expect 1 'Keep: +at least 1 of 8'; fi
+  expect_total "$nothing"
+fi

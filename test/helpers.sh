@@ -40,3 +40,11 @@ watch_private() {
 expect() {
   [ "$(grep -cE -- "$2" out)" = "$1" ] || { echo "expected $1 of '$2' in:"; cat out; exit 1; }
 }
+
+# expect_total TEXT checks that the report ends with a blank line, and then "In all, TEXT".
+expect_total() {
+  [ "$(tail -n 2 out)" = "$(printf '\nIn all, %s' "$1")" ] ||
+    { echo "expected the total '$1' in:"; cat out; exit 1; }
+}
+
+nothing='nothing shows that any thread can go.'

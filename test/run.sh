@@ -29,6 +29,7 @@ watch 2s deadlock 2 0 0
 expect 2 '^Mutex [12]: 0x[0-9a-f]+ has 1 waiter '
 expect 2 "Advice: +it's stuck"
 expect 0 'spare|right to debug'
+expect_total "$nothing 2 mutexes are stuck."
 
 # These workers are idle on a condition variable.
 watch 2s pool 8 2000 20000
@@ -37,12 +38,14 @@ expect 0 '^Mutex'
 if watch_private 1s 8 2000 10000; then
   expect 0 '^Mutex'
   expect 1 'takes the right to debug the process'
+  expect_total "$nothing"
 fi
 
 crowd=$(($(nproc) * 4))
 watch 2s free "$crowd" 1000 0
 expect "$crowd" 'worker .* mostly waiting for a processor'
 expect 1 'waiting for a processor may have hidden turns'
+expect_total "$nothing"
 
 # Threads that end while they're being read aren't an error.
 watch 3s churn 3 100 0
@@ -63,10 +66,12 @@ expect 0 'unseen'
 sleep 1 &
 "$PROGRAM" $! > out
 expect 1 'until it ended: 1 thread '
+expect_total "$nothing"
 
 code=0
-"$PROGRAM" 99999999 2> out || code=$?
+"$PROGRAM" 99999999 > printed 2> out || code=$?
 [ "$code" = 2 ]
+[ ! -s printed ]
 expect 1 'no running process'
 
 # A virtual machine's host can take its processors away, and then the threads really don't get one
@@ -86,6 +91,7 @@ watch_lock() {
   expect 1 'Lock: +likely'
   expect 1 '^Mutex 1: 0x[0-9a-f]+ has 4 waiters '
   expect 1 'all of its waiters are in group 1'
+  expect_total "at least $((4 - $3)) of 5 threads can go."
 }
 
 watch_lock 5000 100 1
