@@ -262,3 +262,26 @@ test "a group has the line on futex sleep just if it was found there and isn't a
     expect section.count("futex sleep") == if was_on_futex and not is_all_kept { 1 } else { 0 }
   }
 }
+
+// Python's lock is a condition variable, whose waiters sleep on each of two futexes by turns.
+test "two futexes that are 4 bytes apart are one lock, and are still listed apart" {
+  (second, hint) = each((0x1004, "likely"), (0x1028, "unconfirmed"))
+  var rng = random.new(1)
+  holders = made_up.holders(edit rng, 8, 1, 20)
+  var recording = made_up.record(8, 20, (thread, sample) => holders[sample] == thread)
+  for edit thread in recording.threads {
+    thread.sleeps =
+      Map.of_pairs([(:kernel("sk_wait_data"), 55), (:futex(0x1000), 22), (:futex(second), 23)])
+  }
+
+  expect write(100, recording, :finished, false).contains("""
+      Asleep:    55% of 800 looks in sk_wait_data, by 8 of 8 threads.
+      Asleep:    23% of 800 looks in futex 0x{second.hex(1)}, by 8 of 8 threads.
+      Asleep:    22% of 800 looks in futex 0x1000, by 8 of 8 threads.
+      Lock:      {hint}.
+    """)
+  expect write(100, recording, :finished, false).contains("""
+      Parallel:  about 0% of their work, so they run 1.00 times as fast as one thread.
+      Keep:      1 of 8 threads.
+    """)
+}
