@@ -48,3 +48,30 @@ test "threads sleep elsewhere just if most looks didn't find them at a lock" (lo
   is_elsewhere = hint(by_place(recording, [0, 1]), 2) is :elsewhere
   expect is_elsewhere == (looks.count(sleep => not sleep.is_lock) > looks.size / 2)
 }
+
+type Thread = Int where 0 <= it <= 1
+type Lock = Int where 0 <= it <= 2
+
+// A look finds a thread on a timer, or at a lock, on either of the lock's two futexes.
+data Look { thread: Thread, lock: Lock?, is_on_second: Bool }
+
+test "a lock is likely just if they all slept on it, and often, whichever of its futexes that was" (
+  looks: List<Look>,
+) {
+  var recording = made_up.record(2, 0, (_, _) => false)
+  for look in looks {
+    place: Place = match look.lock {
+      some(lock) => :futex(0x1000 + 12 * lock + if look.is_on_second { 4 } else { 0 })
+      none => :timer
+    }
+
+    recording.threads[look.thread].sleeps.increment(place)
+  }
+
+  is_likely = [0, 1, 2].any(lock => {
+    there = looks.filter(look => look.lock == lock)
+    4 * there.size >= looks.size and [0, 1].all(thread => there.any(look => look.thread == thread))
+  })
+
+  expect (hint(by_place(recording, [0, 1]), 2) is :one_futex) == is_likely
+}
