@@ -52,7 +52,7 @@ Rules 6 and 14 hold for the total too: it never takes all of a group's threads, 
 - A pair is in separate phases unless it has more windows that can be compared than windows with a change of phase.
 - A group's time together is the windows in which at least two members were busy.
 - A thread is in at most one group, and larger groups are taken first.
-- Where threads sleep is only evidence, and never decides who's in a group. A lock is "likely" if every member slept on one futex, which had at least a quarter of the looks. Otherwise it's "possible" if at least half of the looks found a futex, a file lock or a System V semaphore.
+- Where threads sleep is only evidence, and never decides who's in a group. A lock is "likely" if every member slept on one futex, which had at least a quarter of the looks. For that alone, two futexes that are 4 bytes apart count as one, though three in a row don't. Otherwise it's "possible" if at least half of the looks found a futex, a file lock or a System V semaphore.
 - A sleep is hidden until the kernel shows where it is. It's asked again after 2, 4, 8 and so on of the sleep's samples.
 - A mutex that inherits priority is a futex, and both `flock` and `fcntl` locks are file locks.
 - One look that finds a member on a futex is enough for the "Assumed:" line, even if that futex isn't among the three places that are listed. A System V semaphore gets no such line.

@@ -51,3 +51,4 @@ expect 0 'futex sleep'
 
 watch_command 10s python3 "$test_folder/../slow/gil.py"
 expect_speed 5 8 '[5-8]'
+expect 1 'Lock: +likely'

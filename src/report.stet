@@ -284,7 +284,7 @@ fn describe_sleeps(recording: Recording, members: [Size]) -> Text {
       + "in {describe_place(tally.place)}, by {tally.threads} of {members.size} threads.\n"
   }
 
-  text + "  Lock:      {describe_hint(sleeps.hint(tallies, members.size))}.\n"
+  text + "  Lock:      {describe_hint(sleeps.hint(recording, members))}.\n"
 }
 
 fn describe_place(place: Place) -> Text {

@@ -22,18 +22,27 @@ pub fn by_place(recording: Recording, members: [Size]) -> List<Tally> {
   tallies.values().sorted_by(tally => -tally.looks)
 }
 
-// A quarter of the looks is enough for one futex, since a condition variable alternates between
-// two.
-pub fn hint(tallies: [Tally], threads: Size) -> Hint {
+pub fn hint(recording: Recording, members: [Size]) -> Hint {
+  tallies = by_place(recording, members)
   looks = tallies.sum(tally => tally.looks)
   if looks == 0 { return :unknown }
 
-  locks = tallies.filter(tally => cause_of(tally.place) is :turn)
-  if locks.any(
-    tally => tally.place is :futex(_) and tally.threads == threads and 4 * tally.looks >= looks
-  ) {
-    return :one_futex
+  for tally in tallies {
+    :futex(address) = tally.place else continue
+    if is_shared(recording, members, address, looks) { return :one_futex }
   }
 
+  locks = tallies.filter(tally => cause_of(tally.place) is :turn)
   if 2 * locks.sum(tally => tally.looks) >= looks { :locks } else { :elsewhere }
+}
+
+// A condition variable, such as Python's lock, alternates between two futexes that are 4 bytes
+// apart. So the one just below `address` counts as the same.
+fn is_shared(recording: Recording, members: [Size], address: Int, looks: Int) -> Bool {
+  there = members.map(member => {
+    sleeps = recording.threads[member].sleeps
+    (sleeps.get(:futex(address)) else 0) + (sleeps.get(:futex(address - 4)) else 0)
+  })
+
+  there.all(count => count > 0) and 4 * there.sum() >= looks
 }

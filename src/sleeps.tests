@@ -5,7 +5,7 @@ fn hint_for(first: [(Place, Int)], second: [(Place, Int)]) -> Hint {
   var recording = made_up.record(2, 0, (_, _) => false)
   recording.threads[0].sleeps = Map.of_pairs(first)
   recording.threads[1].sleeps = Map.of_pairs(second)
-  hint(by_place(recording, [0, 1]), 2)
+  hint(recording, [0, 1])
 }
 
 test "a futex is shared only if every thread slept on it, and often" {
@@ -45,7 +45,7 @@ test "threads sleep elsewhere just if most looks didn't find them at a lock" (lo
     recording.threads[index % 2].sleeps.increment(place)
   }
 
-  is_elsewhere = hint(by_place(recording, [0, 1]), 2) is :elsewhere
+  is_elsewhere = hint(recording, [0, 1]) is :elsewhere
   expect is_elsewhere == (looks.count(sleep => not sleep.is_lock) > looks.size / 2)
 }
 
@@ -73,5 +73,5 @@ test "a lock is likely just if they all slept on it, and often, whichever of its
     4 * there.size >= looks.size and [0, 1].all(thread => there.any(look => look.thread == thread))
   })
 
-  expect (hint(by_place(recording, [0, 1]), 2) is :one_futex) == is_likely
+  expect (hint(recording, [0, 1]) is :one_futex) == is_likely
 }
