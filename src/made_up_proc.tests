@@ -14,7 +14,26 @@ pub fn start_process() {
   Fs.write_file("/sys/devices/system/cpu/online", "0-3\n")
   Fs.write_file("/proc/70/status", "Tgid:\t70\n")
   show_total(0s)
+  show_watcher(Scheduling {})
   start_thread(70)
+}
+
+pub table Policy | number: Int {
+  other          | 0
+  fifo           | 1
+  round_robin    | 2
+  batch          | 3
+  idle           | 5
+  deadline       | 6
+}
+
+// What `chrt` and `nice` set. `level` is the real-time priority, under a policy that has one.
+pub data Scheduling { policy: Policy = :other, level: Int = 0, nice: Int = 0 }
+
+pub fn fifo(level: Int) -> Scheduling { Scheduling { policy: :fifo, level } }
+
+pub fn show_watcher(scheduling: Scheduling) {
+  Fs.write_file("/proc/self/stat", stat_line(99, "turns", "R", scheduling: scheduling))
 }
 
 // The whole process's time, which the kernel rounds down to hundredths of a second.
@@ -37,12 +56,33 @@ pub fn allow(id: Int, processors: Str) {
 }
 
 // `threads` is the kernel's count, which includes a first thread that has ended.
-pub fn stat_line(id: Int, name: Str, state: Str, threads: Int = 1) -> Text {
-  "{id} ({name}) {state} 1 70 70 0 -1 4194368 95 0 0 0 3 1 0 0 20 0 {threads} 0 5120 0 0\n"
+pub fn stat_line(
+  id: Int,
+  name: Str,
+  state: Str,
+  threads: Int = 1,
+  scheduling: Scheduling = Scheduling {},
+) -> Text {
+  (priority, level) = match scheduling.policy {
+    :fifo | :round_robin => (-1 - scheduling.level, scheduling.level)
+    :deadline => (-101, 0)
+    else => (20 + scheduling.nice, 0)
+  }
+
+  "{id} ({name}) {state} 1 70 70 0 -1 4194368 95 0 0 0 3 1 0 0 {priority} {scheduling.nice} "
+    + "{threads} 0 5120 0 0 18446744073709551615 0 0 0 0 0 0 0 0 0 0 0 0 -1 2 "
+    + "{level} {scheduling.policy.number} 0 0 0\n"
 }
 
-pub fn show(id: Int, state: Str, ran: Duration, wchan: Str = "0", waited: Duration = 0s) {
-  Fs.write_file("/proc/70/task/{id}/stat", stat_line(id, "worker", state))
+pub fn show(
+  id: Int,
+  state: Str,
+  ran: Duration,
+  wchan: Str = "0",
+  waited: Duration = 0s,
+  scheduling: Scheduling = Scheduling {},
+) {
+  Fs.write_file("/proc/70/task/{id}/stat", stat_line(id, "worker", state, scheduling: scheduling))
   Fs.write_file(
     "/proc/70/task/{id}/schedstat",
     "{ran.micros() * 1000} {waited.micros() * 1000} 1\n",

@@ -41,6 +41,17 @@ if watch_private 1s 8 2000 10000; then
   expect_total "$nothing"
 fi
 
+# While two of these run, the watcher can't, so it never sees two busy together.
+if chrt -f 10 true 2> /dev/null && taskset -c 0,1 true 2> /dev/null; then
+  wrapper='taskset -c 0,1'
+  watch_command 3s taskset -c 0,1 chrt -f 10 ./workload free-timed 4 5000 15000
+  wrapper=
+  expect 1 '^No group'
+  expect 4 'worker .* outranks the watcher$'
+  expect 1 'at a higher priority'
+  expect_total "$nothing"
+fi
+
 crowd=$(($(nproc) * 4))
 watch 2s free "$crowd" 1000 0
 expect "$crowd" 'worker .* mostly waiting for a processor'

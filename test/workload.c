@@ -10,6 +10,7 @@
 //   semaphore  like lock, but it's a System V semaphore
 //   inherit    like lock, but the mutex inherits priority, so its waiters sleep elsewhere
 //   timed      like lock, but each rests in a timed wait on a condition variable of its own
+//   free-timed like timed, but they share nothing
 //   pause      like lock, but they all sleep from 3.8 s to 6.8 s after the start
 //   doze       like pause, but from 3.8 s to 5.3 s, and they keep waking to check the time
 //   part       like lock, but they compute for REST_US outside the mutex, and never sleep
@@ -17,6 +18,7 @@
 //   tight      like lock, but each takes the mutex again at once
 //   batches    like lock, but they all sleep in every other 2 s
 //   mixed      like lock, but in every other 2 s they compute without the mutex
+//   bursts     like lock, but in every other 100 ms they compute with no mutex and no sleep
 //   nap        like lock, but each also sleeps for WORK_US while holding it, and the last third
 //              have a mutex of their own
 //   nap-pi     like nap, but both mutexes inherit priority
@@ -151,7 +153,11 @@ static void *worker(void *argument) {
     if (is("batches") && into_cycle >= 2000000) usleep(4000000 - into_cycle);
     if (is("pause") && age_us() > 3800000 && age_us() < 6799000) usleep(6800000 - age_us());
     while (is("doze") && age_us() > 3800000 && age_us() < 5300000) usleep(1000);
-    if (is("free") || is("one-busy") || (is("mixed") && into_cycle >= 2000000)) {
+    if (is("bursts") && age_us() / 100000 % 2) {
+      compute(work);
+      continue;
+    } else if (is("free") || is("free-timed") || is("one-busy") ||
+               (is("mixed") && into_cycle >= 2000000)) {
       compute(work);
     } else if (is("pool")) {
       take_job();
@@ -188,7 +194,7 @@ static void *worker(void *argument) {
       pthread_mutex_unlock(lock);
     }
     if (is("part")) compute(rest);
-    else if (is("timed")) rest_in_timed_wait(rest);
+    else if (is("timed") || is("free-timed")) rest_in_timed_wait(rest);
     else if (rest > 0) usleep(rest);
   }
 }
