@@ -21,6 +21,7 @@
 15. No other kind of sleep counts as waiting for a mutex, so an idle pool is never blamed.
 16. The total never changes anything that's printed above it.
 17. A group whose waits couldn't be seen never adds to the total.
+18. A thread that outranks the watcher is never in a group, and never adds to the total.
 
 Rules 8 and 9 go by the rule on sleep: all sleep on a futex, a file lock or a System V semaphore is waiting for a turn, even if it's really a rest, and any other sleep is part of the job.
 
@@ -47,6 +48,8 @@ Rules 6 and 14 hold for the total too: it never takes all of a group's threads, 
 - `--window` has to be at least 10 times `--every`.
 - A thread counts as busy for the pair test only if two reads in a row find it running or ready to run. Only working threads are read between the two, except in the first window.
 - A thread is confined if it was ever seen to be allowed just one online processor. That's checked when it's found, at the end of each window in which it worked, once in every 10 of its busy samples, and at the end of the watch if it's then waiting for a mutex, so a briefer pinning may be missed. A CPU quota isn't confinement, but time lost to one counts as waiting.
+- A thread outranks the watcher if it was ever seen to. Its priority is read whenever its processors are, and the watcher's own at the end of each window, from `/proc/self`. A thread that has inherited a real-time priority is real-time for that long, and one with a deadline ranks above every real-time priority.
+- "Outranks the watcher" comes before "waits for mutex" as a thread's finding. The warning about priority comes last of the warnings, and a stuck mutex with such a waiter sets it off too.
 - A thread is "seldom busy" if it was busy in fewer than 10 samples, or if it mostly waited but for under 1% of the watch.
 - A window can be compared if the two threads took four turns in it, each with an eighth of the samples that its thread had to itself, or if they overlapped as much as chance predicts. Otherwise, if both were busy in it, it has a change of phase.
 - A pair is in separate phases unless it has more windows that can be compared than windows with a change of phase.

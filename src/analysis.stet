@@ -62,6 +62,11 @@ pub fn analyze(recording: Recording) -> Analysis {
     }
   }
 
+  // Nor is anybody who outranks the watcher.
+  claim every group in result.groups {
+    every member in group.members { not recording.threads[member].outranks_watcher }
+  }
+
   // Every pair in a group passes the test, and isn't merely in separate phases.
   claim every group in result.groups {
     every a in group.members {
@@ -117,7 +122,7 @@ pub fn analyze(recording: Recording) -> Analysis {
 
 pub fn find_candidates(recording: Recording) -> List<Size> {
   claim every index in result {
-    index < recording.threads.size and could_run_freely(recording, recording.threads[index])
+    index < recording.threads.size and may_be_compared(recording, recording.threads[index])
   }
 
   claim result.size == recording.threads.count(thread => may_be_compared(recording, thread))

@@ -20,6 +20,7 @@ fn with_process(scene: fn()) {
   scenarios.run(main, autostart: false, () => {
     write_file("/sys/devices/system/cpu/online", "0-3\n")
     write_file("/proc/70/stat", total_line(0s))
+    write_file("/proc/self/stat", stat_line(99, "turns", "R"))
     add_thread(70, "audio", "S")
     scene()
   })

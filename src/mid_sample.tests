@@ -27,6 +27,7 @@ type Kernel {
 
   reads_until_exit: Int = Int.max_value(),
   reuses_ids: Bool = false,  // After the exit, other threads are at the same paths.
+  is_reading_watcher: Bool = false,
 }
 
 fn Kernel.show_brief_turn(edit self, edit stat: [u8]) {
@@ -41,9 +42,12 @@ fn Kernel.show_brief_turn(edit self, edit stat: [u8]) {
 
 Kernel is Disk {
   fn read_at(edit self, file: OpenFile, at: Int, edit into: [u8]) -> Disk.read_at {
+    result = Disk.read_at(file, at, edit into)
+    is_watchers = if at == 0 { into.starts_with("99 (turns)") } else { @is_reading_watcher }
+    @is_reading_watcher = is_watchers
+    if is_watchers { return result }                      // The watcher outlives the process.
     if @reads_until_exit == 0 { return :failed(:other) }  // This is "no such process".
 
-    result = Disk.read_at(file, at, edit into)
     if replace(edit @last_read, Clock.monotonic()) != Clock.monotonic() {
       @busy_reads_left = @busy_reads
       @samples += 1
@@ -164,11 +168,11 @@ test "a tick between any two reads isn't taken for unseen threads" {
     show(id, "R", 0s)
   }
 
-  reads = each(1..=50)
+  reads = each(1..=60)
   (recording, _) = with Disk = Kernel { reads_until_tick: reads } { record_for(1ms) }
   expect totals.unseen(recording) is none
   if reads == 1 { expect totals.whole(recording) == 40ms }  // No thread had been found yet.
-  if reads == 50 { expect totals.whole(recording) == 0s }
+  if reads == 60 { expect totals.whole(recording) == 0s }
 }
 
 // These reads cover finding the two threads, and several samples.
@@ -176,7 +180,7 @@ test "a process may end at any read, which isn't a failure, even if its ids are 
   start_process()
   start_thread(71)
   show(70, "R", 0s)
-  kernel = Kernel { reads_until_exit: each(1..36), reuses_ids: each(false, true) }
+  kernel = Kernel { reads_until_exit: each(1..40), reuses_ids: each(false, true) }
   (recording, ending) = with Disk = take kernel { record_for(10s) }
   expect ending == :process_ended
   expect recording.length() < 500ms

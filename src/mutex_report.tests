@@ -106,3 +106,17 @@ test "nobody is called spare at a mutex that's stuck" {
     """)
   expect not text.contains("spare")
 }
+
+test "a mutex with a waiter that outranks the watcher is listed, and may be stuck, with one warning" {
+  (samples, advice) = each((400, "none of its waiters was shown"), (1000, "it's stuck"))
+  var recording = record_doings(4, samples, (thread, sample) => {
+    if samples == 400 and sample % 4 == thread { :resting } else { :waiting(0x4040) }
+  })
+
+  recording.threads[2].outranks_watcher = true
+  text = report_on(recording)
+  expect text.count("  waits for mutex 1\n") == 4  // They're too seldom busy to be compared anyway.
+  expect text.contains("  Advice:    {advice}")
+  expect text.count("at a higher priority") == 1
+  expect text.contains("as in: sudo chrt -f 99 turns 100\n\nIn all, nothing shows")
+}

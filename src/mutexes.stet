@@ -2,9 +2,9 @@
 // in the recording.
 import ./analysis { Group, are_distinct }
 import ./mutexes_spec {
-  busy_by_sample, has_all, in_use, is_first_that_fits, is_measured, is_most_spare, is_safe,
-  is_waiter, is_waiting, seems_stuck, waiting_at, waiting_by_sample, were_mostly_waiting,
-  while_in_use,
+  busy_by_sample, has_all, has_outranking_waiter, in_use, is_first_that_fits, is_measured,
+  is_most_spare, is_safe, is_waiter, is_waiting, seems_stuck, waiting_at, waiting_by_sample,
+  were_mostly_waiting, while_in_use,
 }
 import ./recording { Recording, Thread, Wait }
 import ./standing
@@ -186,6 +186,7 @@ fn advise(recording: Recording, groups: [Group], waiters: [Size], waiting: [Int]
   claim is_first_that_fits(recording, groups, waiters, waiting, result)
   claim if result is :spare(spare) and spare > 0 {
     were_mostly_waiting(in_use(recording, waiters, waiting), spare)
+      and not has_outranking_waiter(recording, waiters)
   }
 
   if is_stuck(recording, waiters, waiting) { return :stuck }
@@ -193,7 +194,15 @@ fn advise(recording: Recording, groups: [Group], waiters: [Size], waiting: [Int]
     return :group(index)
   }
 
+  if any_outranks_watcher(recording, waiters) { return :spare(0) }
+
   :spare(count_spare(waiting_in_use(recording, waiters, waiting), waiters.size))
+}
+
+pub fn any_outranks_watcher(recording: Recording, waiters: [Size]) -> Bool {
+  claim result == has_outranking_waiter(recording, waiters)
+
+  waiters.any(waiter => recording.threads[waiter].outranks_watcher)
 }
 
 pub fn count_covered(group: Group, waiters: [Size]) -> Size {

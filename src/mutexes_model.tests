@@ -5,7 +5,7 @@ import ./made_up { Doing, record_doings }
 import ./mutexes { Advice, Mutex }
 import ./usage { Usage }
 
-type Role = free | confined | starved
+type Role = free | confined | starved | outranking
 
 // Each thread's role, and what it does at each sample.
 data Watch { roles: List<Role>, samples: Size, doings: List<List<Doing>>, group: List<Size> }
@@ -42,7 +42,7 @@ fn make_up(seed: u64) -> Watch {
     }
 
     doings.truncate(samples)
-    role = if rng.chance(0.7) { Role.free } else { Role.all[1 + rng.below(2)] }
+    role = if rng.chance(0.7) { Role.free } else { Role.all[1 + rng.below(3)] }
     is_too_seldom = role is :starved and doings.count(doing => doing is :busy) < 10
     watch.roles.push(if is_too_seldom { :free } else { role })
     watch.doings.push(doings)
@@ -55,7 +55,9 @@ fn make_up(seed: u64) -> Watch {
 fn model(watch: Watch, address: Int) -> Mutex {
   var waiters = List<Size>()
   for thread, doings in watch.doings {
-    if watch.roles[thread] is :free and doings.has(:waiting(address)) { waiters.push(thread) }
+    if watch.roles[thread] is :free | :outranking and doings.has(:waiting(address)) {
+      waiters.push(thread)
+    }
   }
 
   waiting = List.filled_by(watch.samples, sample => {
@@ -79,6 +81,7 @@ fn model_advice(watch: Watch, address: Int, waiters: [Size], waiting: [Int]) -> 
     and last_second.all(doings => doings.all(doing => doing is not :busy and doing == doings[0]))
   if is_stuck { return :stuck }
   if waiters.all(waiter => watch.group.has(waiter)) { return :group(0) }
+  if waiters.any(waiter => watch.roles[waiter] is :outranking) { return :spare(0) }
 
   for spare in reverse 1..waiters.size {
     var in_use = 0, shortfall = 0
@@ -104,6 +107,7 @@ test "the list is the model's" (seed: u64) {
   for number, role in watch.roles {
     edit thread = recording.threads[number]
     if role is :confined { thread.fewest_processors = 1 }
+    if role is :outranking { thread.outranks_watcher = true }
     if role is :starved { thread.activity[thread.activity.keys()[0]].waited = 2s }
   }
 

@@ -71,6 +71,12 @@ pub spec fn seems_stuck(recording: Recording, waiters: [Size], waiting: [Int]) -
   }
 }
 
+pub spec fn has_outranking_waiter(recording: Recording, waiters: [Size]) -> Bool {
+  any waiter in waiters {
+    recording.threads.get(waiter) is some(thread) and thread.outranks_watcher
+  }
+}
+
 pub spec fn has_all(group: Group, waiters: [Size]) -> Bool {
   every waiter in waiters { group.members.has(waiter) }
 }
@@ -88,7 +94,11 @@ pub spec fn is_first_that_fits(
     :group(index) => not is_stuck and groups.get(index) is some(group) and has_all(group, waiters)
     :spare(spare) => not is_stuck
       and (every group in groups { not has_all(group, waiters) })
-      and is_most_spare(in_use(recording, waiters, waiting), waiters.size, spare)
+      and if has_outranking_waiter(recording, waiters) {
+        spare == 0
+      } else {
+        is_most_spare(in_use(recording, waiters, waiting), waiters.size, spare)
+      }
   }
 }
 
@@ -100,12 +110,14 @@ pub spec fn is_measured(recording: Recording, groups: [Group], mutex: Mutex) -> 
     and is_first_that_fits(recording, groups, mutex.waiters, waiting, mutex.advice)
 }
 
-// Acting on its advice leaves a thread, and drops only as many as were nearly always waiting.
+// Acting on its advice leaves a thread, and drops only as many as were nearly always waiting. It
+// never drops a thread that outranks the watcher.
 pub spec fn is_safe(recording: Recording, mutex: Mutex) -> Bool {
   waiting = waiting_by_sample(recording, mutex.address, mutex.waiters)
   if mutex.advice is :spare(spare) and spare > 0 {
     spare < mutex.waiters.size
       and were_mostly_waiting(in_use(recording, mutex.waiters, waiting), spare)
+      and not has_outranking_waiter(recording, mutex.waiters)
   } else {
     true
   }

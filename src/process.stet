@@ -1,6 +1,6 @@
 // Reads a live process through /proc. Any thread may end at any moment, which is never a failure.
 import io
-import ./procfs { Cause, Counters, Place, ProcessorRange, State }
+import ./procfs { Cause, Counters, Place, Priority, ProcessorRange, State }
 
 pub type Failure = no_such_process(Int) | unreadable(io.Error) | malformed(Text)
 
@@ -9,6 +9,7 @@ pub type Process {
   pub readonly id: Int,
   stat: io.File,        // The first thread's.
   whole_stat: io.File,  // This one adds up all of the threads, even those that have ended.
+  watcher_stat: io.File,
   online: List<ProcessorRange>,
 }
 
@@ -35,7 +36,8 @@ pub fn Process.open(id: Int) -> Process {
       else fail Failure.malformed("the list of online processors")
     stat = io.open("/proc/{leader}/task/{leader}/stat")
     whole_stat = io.open("/proc/{leader}/stat")
-    Process { id: leader, stat, whole_stat, online }
+    watcher_stat = io.open("/proc/self/stat")
+    Process { id: leader, stat, whole_stat, watcher_stat, online }
   } catch io.Error(e) {
     fail Failure.unreadable(e)
   }
@@ -81,6 +83,16 @@ pub fn Process.time_run(self) -> Duration? {
   procfs.parse_time_run(buffer[..size]) else fail Failure.malformed(@whole_stat.name)
 }
 
+pub fn Process.watcher_priority(self) -> Priority {
+  read_priority(@watcher_stat) catch io.Error(e) { fail Failure.unreadable(e) }
+}
+
+fn read_priority(stat: io.File) -> Priority {
+  var buffer: [u8; 1024] = [0; 1024]  // This holds stat well past the policy.
+  size = stat.read_at(0, edit buffer)
+  procfs.parse_priority(buffer[..size]) else fail Failure.malformed(stat.name)
+}
+
 // This and the functions below return none, or :ended, for a thread that has gone.
 pub fn Process.probe(self, id: Int) -> Probe? {
   Probe {
@@ -109,6 +121,13 @@ pub fn Process.counters(self, edit probe: Probe) -> Counters? {
   }
 
   procfs.parse_counters(probe.buffer[..size]) else fail Failure.malformed(probe.schedstat.name)
+}
+
+pub fn Process.priority(self, probe: Probe) -> Priority? {
+  read_priority(probe.stat) catch io.Error(e) {
+    expect_owner_gone(e)
+    none
+  }
 }
 
 pub fn Process.name(self, id: Int) -> Text? {

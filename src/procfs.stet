@@ -16,6 +16,9 @@ pub type Place = futex(Int) | hidden_futex | timer | kernel(Text)
 // Why a thread sleeps: to wait for its turn at a lock, as part of its job, or for an unseen reason.
 pub type Cause = turn | job | unseen
 
+// How the scheduler ranks a thread. A higher real-time level runs first, and so does a lower nice.
+pub type Priority = real_time(level: Int) | ordinary(nice: Int, is_idle: Bool)
+
 pub data ProcessorRange { first: u32, last: u32 } where first <= last
 
 // Parses a `stat` file, which begins "ID (NAME) STATE". The name may hold any bytes, even ")".
@@ -45,6 +48,18 @@ pub const clock_tick = 10ms
 // Adds up the user and system time in a `stat` file. The children's come after, and are left out.
 pub fn parse_time_run(stat: [u8]) -> Duration? {
   clock_tick * (try stat_field(stat, 14)) + clock_tick * (try stat_field(stat, 15))
+}
+
+// The kernel's SCHED_IDLE.
+const idle_policy = 5
+
+// Parses the 18th, 19th and 41st fields of a `stat` file. The 18th is negative for any thread that
+// runs as real-time. That includes one that inherits its priority through a mutex, and one with a
+// deadline, whose level comes out as 100.
+pub fn parse_priority(stat: [u8]) -> Priority? {
+  effective = try stat_field(stat, 18)
+  if effective < 0 { return :real_time(-1 - effective) }
+  :ordinary(try stat_field(stat, 19), (try stat_field(stat, 41)) == idle_policy)
 }
 
 // The fields are numbered from 1, and the name is the second.

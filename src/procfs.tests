@@ -18,6 +18,21 @@ test "reads how long a process has run, without its children" {
   expect parse_time_run("70 (audio) Z 1 70") is none
 }
 
+fn priority_in(effective: Int, nice: Int, level: Int, policy: Int) -> Priority? {
+  parse_priority(
+    "2737 (a) 1 (b) S 2577 2577 1459 0 -1 4194304 178 0 0 0 1 1 0 0 {effective} {nice} 2 0 42462 "
+      + "453099520 498 18446744073709551615 1 1 1 0 0 0 0 6 0 1 0 0 17 3 {level} {policy} 0 0 0"
+  )
+}
+
+test "reads a thread's priority, even one that it has inherited" {
+  expect priority_in(15, -5, 0, 0) == :ordinary(-5, false)
+  expect priority_in(20, 0, 0, 5) == :ordinary(0, true)
+  expect priority_in(-11, 0, 10, 1) == :real_time(10)
+  expect priority_in(-11, 0, 0, 0) == :real_time(10)
+  expect parse_priority("70 (audio) Z 1 70") is none
+}
+
 test "a name can't pass for a state" (name: List<u8>) {
   stat = concat(["71 (", name, ") R (x) S 1 71"])
   expect parse_state(stat) == :asleep
@@ -51,6 +66,7 @@ test "no bytes make a parser panic" (bytes: List<u8>) {
   _ = parse_name(bytes)
   _ = parse_thread_count(bytes)
   _ = parse_is_ending(bytes)
+  _ = parse_priority(bytes)
   _ = parse_time_run(bytes)
   _ = parse_counters(bytes)
   _ = parse_processors(bytes)

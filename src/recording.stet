@@ -16,6 +16,7 @@ pub data Thread {
   id: Int,
   name: Text,
   fewest_processors: Int,  // The fewest that it was allowed to use, whenever that was read.
+  outranks_watcher: Bool = false,  // It did at any time that its priority was read.
   activity: Map<Size, Activity> = Map(),  // By window. It leaves out those with nothing to record.
   sleeps: Map<Place, Int> = Map(),  // How many looks found it asleep in each place.
   waits: List<Wait> = [],  // When it was asleep, in order.

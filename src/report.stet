@@ -59,6 +59,13 @@ pub fn write(process_id: Int, recording: Recording, ending: Ending, shows_pairs:
     )
   }
 
+  if was_outranked(recording, listed) {
+    sections.push(
+      "Some threads can keep the watcher from sampling while they run, so they weren't judged.\n"
+        + "Run the watcher at a higher priority than theirs, as in: sudo chrt -f 99 turns {process_id}\n"
+    )
+  }
+
   sections.push(describe_total(recording, found.groups, listed))
   sections.join("\n")
 }
@@ -93,6 +100,11 @@ fn may_hide_turns_by_queuing(recording: Recording, found: Analysis) -> Bool {
       and queued * 100 >= length
       and not found.groups.any(group => group.members.has(index))
   })
+}
+
+fn was_outranked(recording: Recording, listed: [Mutex]) -> Bool {
+  recording.threads.any(thread => standing.of(recording, thread) is :outranks_watcher)
+    or listed.any(mutex => mutexes.any_outranks_watcher(recording, mutex.waiters))
 }
 
 fn needs_more_time(verdict: Verdict) -> Bool { verdict is :too_few_observations | :may_be_chance }
@@ -148,11 +160,14 @@ fn finding(recording: Recording, found: Analysis, listed: [Mutex], thread: Size)
     return "group {index + 1}"
   }
 
-  if listed.find_where(mutex => mutex.waiters.has(thread)) is some(index) {
+  its_standing = standing.of(recording, recording.threads[thread])
+  if its_standing is not :outranks_watcher
+      and listed.find_where(mutex => mutex.waiters.has(thread)) is some(index) {
     return "waits for mutex {index + 1}"
   }
 
-  match standing.of(recording, recording.threads[thread]) {
+  match its_standing {
+    :outranks_watcher => "outranks the watcher"
     :confined => "confined to one processor"
     :starved => "mostly waiting for a processor"
     :seldom_busy => "seldom busy"

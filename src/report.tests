@@ -285,3 +285,9 @@ test "two futexes that are 4 bytes apart are one lock, and are still listed apar
       Keep:      1 of 8 threads.
     """)
 }
+
+test "there's no warning about priority for threads that wouldn't have been compared anyway" {
+  var recording = mixed_program()
+  for edit thread in recording.threads[4..] { thread.outranks_watcher = true }
+  expect write(100, recording, :finished, false) == write(100, mixed_program(), :finished, false)
+}

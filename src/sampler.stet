@@ -2,9 +2,9 @@
 import sockets { SignalQueue }
 import tasks
 import ./process { Look, Probe, Process }
-import ./procfs { Counters, State }
+import ./procfs { Counters, Priority, State }
 import ./recording { Activity, Recording, Thread, Window }
-import ./standing { min_expected_overlaps }
+import ./standing { min_expected_overlaps, outranks }
 
 // On a processor that has no timer tick, a running thread's count is only updated this often.
 const max_counter_lag = 1s
@@ -37,6 +37,7 @@ type Sampler {
   total_samples: Size = 0,
   ran_before_watch: Duration,
   start: MonotonicTime,
+  priority: Priority,  // The watcher's own, when it was last read.
 
   // When the last window's final sample was taken. The counters keep running while the threads are
   // listed again, so that time has to belong to the next window.
@@ -55,6 +56,7 @@ pub fn record(process: Process, schedule: Schedule, signals: SignalQueue) -> (Re
     recording: Recording {},
     ran_before_watch,
     start,
+    priority: process.watcher_priority(),
     window_start: start,
     counters_read: start,
   }
@@ -70,7 +72,7 @@ pub fn record(process: Process, schedule: Schedule, signals: SignalQueue) -> (Re
 
     is_interrupted = sampler.record_window(schedule, deadline, signals)
     if is_interrupted or sampler.window_start >= deadline {
-      sampler.check_waiters_affinities()
+      sampler.check_waiters_scheduling()
       return (sampler.recording, if is_interrupted { :interrupted } else { :finished })
     }
 
@@ -95,6 +97,7 @@ fn Sampler.find_new_threads(edit self) {
     if @process.state(edit probe) is :ended { continue }
     name = @process.name(id) else continue
     fewest_processors = @process.usable_processors(id) else continue
+    priority = @process.priority(probe) else continue
     counters = @process.counters(edit probe) else continue
 
     index = @recording.threads.size
@@ -102,6 +105,7 @@ fn Sampler.find_new_threads(edit self) {
       id,
       name,
       fewest_processors,
+      outranks_watcher: outranks(priority, @priority),
       last_ran: @window_start - @start,
     })
 
@@ -127,7 +131,7 @@ fn Sampler.record_window(
     @record_who_ran(now - @start)
     @look_at_one_sleeper()
     for position in 0..@watched.size { @record_wait(position, @total_samples) }
-    @check_busy_affinities()
+    @check_busy_scheduling()
     @total_samples += 1
 
     if is_interrupted or now >= end or @watched.all(thread => thread.state is :ended) {
@@ -243,32 +247,35 @@ fn Sampler.record_wait(edit self, position: Size, sample: Size) {
   @recording.threads[thread.index].add_wait(sample, sleep.look.cause, sleep.look.mutex)
 }
 
-// A thread may be pinned and then freed, or end, all within one window. Reading its affinity is too
-// slow for every sample, so it's done just often enough to catch any stint that a pair could be
-// judged on.
-fn Sampler.check_busy_affinities(edit self) {
+// A thread may be pinned and then freed, or raised and then lowered, or end, all within one window.
+// Reading its affinity and priority is too slow for every sample, so it's done just often enough to
+// catch any stint that a pair could be judged on.
+fn Sampler.check_busy_scheduling(edit self) {
   for position in 0..@watched.size {
     thread = @watched[position]
     is_due = thread.state is :busy and thread.busy.size % min_expected_overlaps == 0
-    if is_due { @check_affinity(position) }
+    if is_due { @check_scheduling(position) }
   }
 }
 
 // An idle thread isn't checked during the watch, but one that waits for a mutex may yet be named.
-fn Sampler.check_waiters_affinities(edit self) {
+fn Sampler.check_waiters_scheduling(edit self) {
   for position in 0..@watched.size {
-    if @watched[position].sleep?.look.mutex is not none { @check_affinity(position) }
+    if @watched[position].sleep?.look.mutex is not none { @check_scheduling(position) }
   }
 }
 
-fn Sampler.check_affinity(edit self, position: Size) {
+fn Sampler.check_scheduling(edit self, position: Size) {
   thread = @watched[position]
-  count = @process.usable_processors(thread.probe.id) else return
   edit recorded = @recording.threads[thread.index]
+  count = @process.usable_processors(thread.probe.id) else return
   recorded.fewest_processors = min(recorded.fewest_processors, count)
+  priority = @process.priority(thread.probe) else return
+  if outranks(priority, @priority) { recorded.outranks_watcher = true }
 }
 
 fn Sampler.close_window(edit self, window: Window) {
+  @priority = @process.watcher_priority()
   for position in 0..@watched.size {
     activity = @watched[position].take_activity()
     is_idle = activity.sightings() == 0 and activity.ran == 0s and activity.waited == 0s
@@ -320,5 +327,5 @@ fn Sampler.refresh(edit self, position: Size) {
   if thread.state is :ended { return }
 
   if @process.name(thread.probe.id) is some(name) { @recording.threads[thread.index].name = name }
-  @check_affinity(position)
+  @check_scheduling(position)
 }

@@ -444,7 +444,7 @@ test "a thread's name is read again, since most are named after they start" {
   start_process()
   recording = record_during(1s, () => {
     wait(100ms)
-    Fs.write_file("/proc/70/task/70/stat", "70 (encoder) S 1 70")
+    Fs.write_file("/proc/70/task/70/stat", stat_line(70, "encoder", "S"))
   })
 
   expect recording.threads[0].name == "encoder"
