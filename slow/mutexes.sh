@@ -66,6 +66,15 @@ expect_mutex 1 '7|8' '.*' '.*' "it's stuck"
 expect 0 'spare'
 expect 1 '^In all, .* 1 mutex is stuck\.$'
 
+for workload_line in 'leaver 8 2000 0' 'arrivals 3 2000 500000' 'held 7 2000 5300000'; do
+  watch 10s $workload_line
+  expect_total "$nothing 1 mutex is stuck."
+done
+
+watch 10s lock 8 2000000 1000
+expect 1 '^Mutex'
+expect 0 'stuck'
+
 watch 10s lock 8 2000 10000
 expect 1 '^Mutex'
 advice='none of|at least [12] of'

@@ -161,3 +161,11 @@ test "a group is named just if it has all of the waiters" {
 test "being stuck comes before being a group" {
   expect advice_on(record_doings(2, 1000, (_, _) => :waiting(0x40)), [[0, 1]]) == :stuck
 }
+
+test "eight threads that each hold a mutex for 2 s aren't stuck" {
+  recording = record_doings(8, 5000, (thread, sample) => {
+    if sample / 1000 == thread { :busy } else { :waiting(0x40) }
+  })
+
+  expect advice_on(recording) == :spare(7)
+}

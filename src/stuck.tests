@@ -1,4 +1,4 @@
-// These tests watch a simulated process in which thread 71 waits for a mutex from start to end.
+// These tests watch a simulated process in which a mutex is waited for from start to end.
 import sockets { FakeSignals }
 import system { FakeDisk }
 import tasks
@@ -53,4 +53,59 @@ test "a waiter that started in the last second ran in it" {
     start_thread(72)
     show_on_futex(72, 0s, 0x4040)
   })
+}
+
+// Threads 71 to 77 wait for a mutex that's never let go, whatever else the script does.
+fn report_on_hang(length: Duration, script: fn()) -> Text {
+  start_process()
+  for id in 71..=77 { start_waiting(id) }
+  ((recording, ending), _) = tasks.all(() => record_for(length, mean_gap: 10ms), script)
+  report.write(70, recording, ending, false)
+}
+
+fn start_waiting(id: Int) {
+  start_thread(id)
+  show_on_futex(id, 0s, 0x4040)
+}
+
+const nothing = "In all, nothing shows that any thread can go."
+const hung = "{nothing} 1 mutex is stuck."
+
+test "a mutex is stuck though an earlier waiter runs elsewhere" {
+  expect hung
+    == report_on_hang(10s, () => {
+      for step in 1..100 {
+        wait(100ms)
+        if step >= 10 { show(71, "R", 100ms * (step - 10)) }
+      }
+    })
+      .lines()
+      .last()
+}
+
+test "a mutex is stuck though new waiters keep arriving" {
+  expect hung
+    == report_on_hang(10s, () => {
+      for id in 78..97 {
+        wait(500ms)
+        start_waiting(id)
+      }
+    })
+      .lines()
+      .last()
+}
+
+test "a mutex is stuck though the process ends during the watch" {
+  expect hung
+    == report_on_hang(10s, () => {
+      wait(5s)
+      for id in 70..=77 { show(id, "Z", 0s) }
+    })
+      .lines()
+      .last()
+}
+
+test "a watch that's too short to call it stuck calls none of its waiters spare" {
+  text = report_on_hang(900ms, () => {})
+  expect text.ends_with("none of its waiters was shown to be spare.\n\n{nothing}\n")
 }

@@ -22,7 +22,7 @@ watch_command() {
   sleep 0.3
   code=0
   ${wrapper:-} "$PROGRAM" "$workload" --for "$length" > out || code=$?
-  kill "$workload"
+  kill "$workload" 2> /dev/null || true  # It may have ended by itself.
   wait "$workload" 2> /dev/null || true
   [ "$code" = 0 ]
 }

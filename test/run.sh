@@ -31,6 +31,14 @@ expect 2 "Advice: +it's stuck"
 expect 0 'spare|right to debug'
 expect_total "$nothing 2 mutexes are stuck."
 
+watch 10s held 7 2000 2800000
+expect 1 'until it ended'
+expect_total "$nothing 1 mutex is stuck."
+
+watch 900ms held 7 2000 60000000
+expect 1 'none of its waiters was shown to be spare'
+expect_total "$nothing"
+
 # These workers are idle on a condition variable.
 watch 2s pool 8 2000 20000
 expect 0 '^Mutex'

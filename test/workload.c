@@ -23,6 +23,11 @@
 //              have a mutex of their own
 //   nap-pi     like nap, but both mutexes inherit priority
 //   hang       like lock, but its holder sleeps for good from 4.3 s after the start
+//   leaver     like tight, but the first leaves for other work at 1.3 s, and the holder sleeps for
+//              good from 2.3 s
+//   held       like lock, but the main thread never lets go of the mutex. It ends the process after
+//              REST_US
+//   arrivals   like held, but the main thread starts another each REST_US instead
 //   deadlock   two threads each hold the mutex that the other wants
 //   private    like lock, but only a user who may debug any process may debug this one
 //   pool       they wait on a condition variable, and the main thread hands out a job each REST_US
@@ -140,10 +145,12 @@ static void *worker(void *argument) {
     usleep(100000);
     pthread_mutex_lock(&locks[1 - number]);
   }
-  if (is("tight")) {
+  if (is("tight") || is("leaver")) {
     for (;;) {
+      while (is("leaver") && number == 0 && age_us() > 1300000) compute(work_us);
       pthread_mutex_lock(lock);
       compute(vary(work_us, &seed));
+      while (is("leaver") && age_us() > 2300000) pause();
       pthread_mutex_unlock(lock);
     }
   }
@@ -227,11 +234,14 @@ int main(int count, char **arguments) {
     CPU_SET(sched_getcpu(), &one);
     if (sched_setaffinity(0, sizeof one, &one) != 0) return 1;
   }
-  for (long number = 0; number < threads; number++) {
+  if (is("held") || is("arrivals")) pthread_mutex_lock(&locks[0]);
+  for (long number = 0; number < threads || (is("arrivals") && age_us() < 60000000); number++) {
     pthread_t thread;
+    if (number >= threads) usleep(rest_us);
     if (pthread_create(&thread, NULL, is("relay") ? relay : worker, (void *)number) != 0) return 1;
   }
   if (is("relay")) pthread_exit(NULL);
+  if (is("held")) return usleep(rest_us);
   if (is("pool")) hand_out_jobs();
   sleep(60);
   if (is("semaphore")) remove_semaphore_and_exit(0);
