@@ -55,6 +55,14 @@ pub fn allow(id: Int, processors: Str) {
   Fs.write_file("/proc/70/task/{id}/status", "Cpus_allowed_list:\t{processors}\n")
 }
 
+// How far a thread has got with ending. SIGKILL is pending until the thread runs, and takes it.
+pub table Fate | flags: Int | pending: Int {
+  living       | 0          | 0
+  killed       | 0          | 0x100
+  signaled     | 0x400      | 0
+  exiting      | 0x4        | 0
+}
+
 // `threads` is the kernel's count, which includes a first thread that has ended.
 pub fn stat_line(
   id: Int,
@@ -62,6 +70,7 @@ pub fn stat_line(
   state: Str,
   threads: Int = 1,
   scheduling: Scheduling = Scheduling {},
+  fate: Fate = :living,
 ) -> Text {
   (priority, level) = match scheduling.policy {
     :fifo | :round_robin => (-1 - scheduling.level, scheduling.level)
@@ -69,9 +78,9 @@ pub fn stat_line(
     else => (20 + scheduling.nice, 0)
   }
 
-  "{id} ({name}) {state} 1 70 70 0 -1 4194368 95 0 0 0 3 1 0 0 {priority} {scheduling.nice} "
-    + "{threads} 0 5120 0 0 18446744073709551615 0 0 0 0 0 0 0 0 0 0 0 0 -1 2 "
-    + "{level} {scheduling.policy.number} 0 0 0\n"
+  "{id} ({name}) {state} 1 70 70 0 -1 {4_194_368 + fate.flags} 95 0 0 0 3 1 0 0 "
+    + "{priority} {scheduling.nice} {threads} 0 5120 0 0 18446744073709551615 0 0 0 0 0 "
+    + "{fate.pending} 0 0 0 0 0 0 -1 2 {level} {scheduling.policy.number} 0 0 0\n"
 }
 
 pub fn show(
@@ -88,6 +97,11 @@ pub fn show(
     "{ran.micros() * 1000} {waited.micros() * 1000} 1\n",
   )
   Fs.write_file("/proc/70/task/{id}/wchan", wchan)
+}
+
+pub fn show_ending(id: Int, state: Str, ran: Duration, fate: Fate) {
+  show(id, state, ran, "do_exit")
+  Fs.write_file("/proc/70/task/{id}/stat", stat_line(id, "worker", state, fate: fate))
 }
 
 // The arguments are those of a wait for a mutex, unless others are given.
