@@ -9,6 +9,7 @@ pub const gap = 2ms
 pub fn record(threads: Size, windows: Size, is_busy: fn(Int, Int) -> Bool) -> Recording {
   var recording = Recording {
     windows: List.filled(windows, Window { length: gap * window_samples, samples: window_samples }),
+    halfway: windows * window_samples / 2,
   }
 
   for number in 0..threads {
@@ -39,6 +40,7 @@ pub fn record_doings(threads: Size, samples: Size, doing: fn(Int, Int) -> Doing)
     sample < samples and doing(thread, sample) is :busy
   })
 
+  recording.halfway = samples / 2
   rest = samples % window_samples
   if rest > 0 {
     recording.windows[samples / window_samples] = Window { length: gap * rest, samples: rest }

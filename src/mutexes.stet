@@ -3,8 +3,8 @@
 import ./analysis { Group, are_distinct }
 import ./mutexes_spec {
   busy_by_sample, has_all, has_outranking_waiter, in_use, is_first_that_fits, is_measured,
-  is_most_spare, is_safe, is_waiter, is_waiting, seems_stuck, waiting_at, waiting_by_sample,
-  were_mostly_waiting, while_in_use,
+  is_most_spare, is_never_let_go, is_safe, is_waiter, is_waiting, waiting_at, waiting_by_sample,
+  was_quiet_for_a_second, was_slept_on, were_mostly_waiting, while_in_use,
 }
 import ./recording { Recording, Thread, Wait }
 import ./standing
@@ -13,7 +13,7 @@ import ./usage
 // A mutex is listed if it was waited for in this many samples, and in a tenth of them all.
 const min_samples_waited = 50
 
-// A mutex is stuck if nothing has happened at it for this long, when the watch ends.
+// A mutex is never called stuck unless nothing has happened at it for this long.
 const stuck_time = 1s
 
 // `group` is the position of the one that has all of the waiters, and `spare` may be 0.
@@ -26,6 +26,8 @@ pub data Mutex {
   total_waiting: Int,    // The number waiting, added up over all of the samples.
   advice: Advice,
 }
+
+type Hold = broken | possible | certain
 
 // What the recorded waits for one mutex come to, before they're lined up sample by sample.
 data Tally { waiters: List<Size> = [], samples: Int = 0 }
@@ -139,7 +141,7 @@ fn measure(recording: Recording, groups: [Group], address: Int, waiters: [Size])
     waiters,
     samples_waited: waiting.count(threads => threads > 0),
     total_waiting: waiting.sum(),
-    advice: advise(recording, groups, waiters, waiting),
+    advice: advise(recording, groups, address, waiters, waiting),
   }
 }
 
@@ -182,19 +184,31 @@ fn add_marks(edit counts: [Int], marks: [Bool]) {
   }
 }
 
-fn advise(recording: Recording, groups: [Group], waiters: [Size], waiting: [Int]) -> Advice {
-  claim is_first_that_fits(recording, groups, waiters, waiting, result)
+fn advise(
+  recording: Recording,
+  groups: [Group],
+  address: Int,
+  waiters: [Size],
+  waiting: [Int],
+) -> Advice {
+  claim is_first_that_fits(recording, groups, address, waiters, waiting, result)
   claim if result is :spare(spare) and spare > 0 {
     were_mostly_waiting(in_use(recording, waiters, waiting), spare)
       and not has_outranking_waiter(recording, waiters)
+      and not is_never_let_go(recording, address)
   }
 
-  if is_stuck(recording, waiters, waiting) { return :stuck }
+  hold = find_hold(recording, address)
+  is_long_enough = recording.length() >= stuck_time * 2
+  if is_quiet(recording, waiters, waiting) or (hold is :certain and is_long_enough) {
+    return :stuck
+  }
+
   if groups.find_where(group => count_covered(group, waiters) == waiters.size) is some(index) {
     return :group(index)
   }
 
-  if any_outranks_watcher(recording, waiters) { return :spare(0) }
+  if hold is not :broken or any_outranks_watcher(recording, waiters) { return :spare(0) }
 
   :spare(count_spare(waiting_in_use(recording, waiters, waiting), waiters.size))
 }
@@ -212,14 +226,43 @@ pub fn count_covered(group: Group, waiters: [Size]) -> Size {
 }
 
 // A thread that's waiting at the end, and hasn't run for a second, has waited all through it.
-fn is_stuck(recording: Recording, waiters: [Size], waiting: [Int]) -> Bool {
-  claim result == seems_stuck(recording, waiters, waiting)
+fn is_quiet(recording: Recording, waiters: [Size], waiting: [Int]) -> Bool {
+  claim result == was_quiet_for_a_second(recording, waiters, waiting)
 
   quiet_from = recording.length() - stuck_time
   quiet_from >= 0s
     and waiting.last() is some(at_end)
     and at_end > 0
     and waiters.all(waiter => recording.threads[waiter].last_ran <= quiet_from)
+}
+
+// Says whether the mutex was held all through the watch's second half. That's only `possible` if
+// each thread that waited throughout woke between samples, whether to a signal or to an unlock.
+fn find_hold(recording: Recording, address: Int) -> Hold {
+  claim (result is not :broken) == is_never_let_go(recording, address)
+  claim (result is :certain)
+    == (is_never_let_go(recording, address) and was_slept_on(recording, address))
+
+  (start, end) = (recording.halfway, recording.samples() - recording.samples_ending)
+  if any_wait(recording, address, wait => start < wait.end < end) { return :broken }
+  if any_wait(
+    recording,
+    address,
+    wait => max(wait.start, wait.last_woken) <= start and wait.end >= end,
+  ) {
+    return :certain
+  }
+
+  if any_wait(recording, address, wait => wait.start <= start and wait.end >= end) {
+    :possible
+  } else {
+    :broken
+  }
+}
+
+// Even a thread that's left out of the waiters shows whether the mutex is let go.
+fn any_wait(recording: Recording, address: Int, fits: fn(Wait) -> Bool) -> Bool {
+  recording.threads.any(thread => thread.waits.any(wait => wait.mutex == address and fits(wait)))
 }
 
 // Leaves out the samples in which the mutex wasn't in use, since no waiter was busy or waiting.

@@ -73,9 +73,10 @@ test "two threads that each hold what the other wants are stuck, if they're watc
 }
 
 // The watch's last second is its last 500 samples.
-test "a mutex isn't stuck if any of its waiters ran in the last second" {
-  falls_asleep = each(499, 500, 1000)
-  recording = record_doings(2, 1000, (thread, sample) => {
+test "in a watch of under 2 s, a mutex isn't stuck if any of its waiters ran in the last second" {
+  samples = each(999, 1000)
+  falls_asleep = each(samples - 501, samples - 500, samples)
+  recording = record_doings(2, samples, (thread, sample) => {
     if thread == 0 or sample == 0 {
       :waiting(0x40)
     } else if sample < falls_asleep {
@@ -85,7 +86,7 @@ test "a mutex isn't stuck if any of its waiters ran in the last second" {
     }
   })
 
-  expect are_stuck(recording) == [falls_asleep < 500]
+  expect are_stuck(recording) == [falls_asleep < samples - 500 or samples == 1000]
 }
 
 test "a mutex is stuck though other threads run, but not if its waiters have gone to other sleep" {
@@ -138,9 +139,11 @@ test "a waiter that's busy for only a moment puts the mutex in use too" {
   expect advice_on(recording) == :spare(2)
 }
 
-test "the waiters are never all spare, though they all wait all the time" {
+test "the waiters are never all spare, though they all wait all the time that it's in use" {
   threads = each(1, 2, 8)
-  expect advice_on(record_doings(threads, 400, (_, _) => :waiting(0x40))) == :spare(threads - 1)
+  recording =
+    record_doings(threads, 400, (_, sample) => if sample < 399 { :waiting(0x40) } else { :resting })
+  expect advice_on(recording) == :spare(threads - 1)
 }
 
 test "none is spare if they all work without the mutex for half of the time" {
@@ -168,4 +171,20 @@ test "eight threads that each hold a mutex for 2 s aren't stuck" {
   })
 
   expect advice_on(recording) == :spare(7)
+}
+
+// The second half begins at sample 500. Thread 0 waits from `start`, and thread 1 until `end`.
+test "the hold has to cover all of the second half, in which any thread's wait counts" {
+  (start, end) = (each(500, 501), each(500, 501, 999))
+  var recording = record_doings(2, 1000, (thread, sample) => {
+    if (thread == 0 and sample >= start) or (thread == 1 and sample < end) {
+      :waiting(0x40)
+    } else {
+      :busy
+    }
+  })
+
+  recording.threads[1].fewest_processors = each(1, 4)
+  recording.threads[0].last_ran = 2s  // This keeps the rule on the last second out of it.
+  expect are_stuck(recording) == [start == 500 and end == 500]
 }

@@ -16,7 +16,7 @@ const addresses = [0x40, 0x50, 0x60]
 fn make_up(seed: u64) -> Watch {
   var rng = random.new(seed)
   threads = 1 + rng.below(6)
-  samples = 40 + rng.below(900)
+  samples = 40 + rng.below(1400)
   frozen_from = rng.below(2 * samples)
   longest = 1 + rng.below(80)
   choices: List<Doing> = [
@@ -79,9 +79,17 @@ fn model_advice(watch: Watch, address: Int, waiters: [Size], waiting: [Int]) -> 
   is_stuck = watch.samples >= 500
     and last_second.any(doings => doings.all(doing => doing == :waiting(address)))
     and last_second.all(doings => doings.all(doing => doing is not :busy and doing == doings[0]))
-  if is_stuck { return :stuck }
+
+  second_half = watch.doings.map(doings => {
+    doings[watch.samples / 2..].map(doing => doing == :waiting(address))
+  })
+
+  // A thread that's waiting at one sample of it is still waiting at the next.
+  is_held =
+    second_half.any(waits => not waits.has(false)) and second_half.all(waits => waits.is_sorted())
+  if is_stuck or (is_held and watch.samples >= 1000) { return :stuck }
   if waiters.all(waiter => watch.group.has(waiter)) { return :group(0) }
-  if waiters.any(waiter => watch.roles[waiter] is :outranking) { return :spare(0) }
+  if is_held or waiters.any(waiter => watch.roles[waiter] is :outranking) { return :spare(0) }
 
   for spare in reverse 1..waiters.size {
     var in_use = 0, shortfall = 0

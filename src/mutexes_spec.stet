@@ -64,10 +64,42 @@ pub spec fn were_mostly_waiting(waiting: [Int], spare: Int) -> Bool {
   10 * waiting.count(threads => threads >= spare) >= 9 * waiting.size
 }
 
-pub spec fn seems_stuck(recording: Recording, waiters: [Size], waiting: [Int]) -> Bool {
+pub spec fn was_quiet_for_a_second(recording: Recording, waiters: [Size], waiting: [Int]) -> Bool {
   length = recording.windows.sum(window => window.length)
   length >= 1s and waiting.last() is some(at_end) and at_end > 0 and every waiter in waiters {
     recording.threads.get(waiter) is some(thread) and thread.last_ran <= length - 1s
+  }
+}
+
+// It went on until the watch was over, or the process was ending.
+spec fn is_unfinished(recording: Recording, wait: Wait) -> Bool {
+  wait.end + recording.samples_ending >= recording.windows.sum(window => window.samples)
+}
+
+spec fn spans_second_half(recording: Recording, wait: Wait) -> Bool {
+  wait.start <= recording.halfway and is_unfinished(recording, wait)
+}
+
+// One thread waited for it through the watch's second half, and no wait for it ended in that half.
+pub spec fn is_never_let_go(recording: Recording, address: Int) -> Bool {
+  (any thread in recording.threads {
+    any wait in thread.waits { wait.mutex == address and spans_second_half(recording, wait) }
+  })
+    and every thread in recording.threads {
+      every wait in thread.waits {
+        wait.mutex != address or wait.end <= recording.halfway or is_unfinished(recording, wait)
+      }
+    }
+}
+
+// One thread waited for it through that half without waking.
+pub spec fn was_slept_on(recording: Recording, address: Int) -> Bool {
+  any thread in recording.threads {
+    any wait in thread.waits {
+      wait.mutex == address
+        and spans_second_half(recording, wait)
+        and wait.last_woken <= recording.halfway
+    }
   }
 }
 
@@ -84,17 +116,21 @@ pub spec fn has_all(group: Group, waiters: [Size]) -> Bool {
 pub spec fn is_first_that_fits(
   recording: Recording,
   groups: [Group],
+  address: Int,
   waiters: [Size],
   waiting: [Int],
   advice: Advice,
 ) -> Bool {
-  is_stuck = seems_stuck(recording, waiters, waiting)
+  is_stuck = was_quiet_for_a_second(recording, waiters, waiting)
+    or (is_never_let_go(recording, address)
+      and was_slept_on(recording, address)
+      and recording.windows.sum(window => window.length) >= 2s)
   match advice {
     :stuck => is_stuck
     :group(index) => not is_stuck and groups.get(index) is some(group) and has_all(group, waiters)
     :spare(spare) => not is_stuck
       and (every group in groups { not has_all(group, waiters) })
-      and if has_outranking_waiter(recording, waiters) {
+      and if has_outranking_waiter(recording, waiters) or is_never_let_go(recording, address) {
         spare == 0
       } else {
         is_most_spare(in_use(recording, waiters, waiting), waiters.size, spare)
@@ -102,22 +138,23 @@ pub spec fn is_first_that_fits(
   }
 }
 
-// Its figures and its advice come from its own waiters alone.
+// Its figures come from its own waiters alone.
 pub spec fn is_measured(recording: Recording, groups: [Group], mutex: Mutex) -> Bool {
   waiting = waiting_by_sample(recording, mutex.address, mutex.waiters)
   mutex.samples_waited == waiting.count(threads => threads > 0)
     and mutex.total_waiting == waiting.sum()
-    and is_first_that_fits(recording, groups, mutex.waiters, waiting, mutex.advice)
+    and is_first_that_fits(recording, groups, mutex.address, mutex.waiters, waiting, mutex.advice)
 }
 
 // Acting on its advice leaves a thread, and drops only as many as were nearly always waiting. It
-// never drops a thread that outranks the watcher.
+// never drops a thread that outranks the watcher, or one that waits in a hang.
 pub spec fn is_safe(recording: Recording, mutex: Mutex) -> Bool {
   waiting = waiting_by_sample(recording, mutex.address, mutex.waiters)
   if mutex.advice is :spare(spare) and spare > 0 {
     spare < mutex.waiters.size
       and were_mostly_waiting(in_use(recording, mutex.waiters, waiting), spare)
       and not has_outranking_waiter(recording, mutex.waiters)
+      and not is_never_let_go(recording, mutex.address)
   } else {
     true
   }

@@ -130,6 +130,16 @@ pub fn Process.priority(self, probe: Probe) -> Priority? {
   }
 }
 
+pub fn Process.is_doomed(self, probe: Probe) -> Bool {
+  var buffer: [u8; 1024] = [0; 1024]  // This holds stat well past the signals.
+  size = probe.stat.read_at(0, edit buffer) catch e {
+    expect_owner_gone(e)
+    return true
+  }
+
+  procfs.parse_is_doomed(buffer[..size]) else fail Failure.malformed(probe.stat.name)
+}
+
 pub fn Process.name(self, id: Int) -> Text? {
   procfs.parse_name(try @read(id, "stat")) else fail Failure.malformed("/proc/{@id}/task/{id}/stat")
 }

@@ -42,6 +42,18 @@ const ending_flag = 0x4
 // Parses the ninth field of a `stat` file, which holds the thread's flags.
 pub fn parse_is_ending(stat: [u8]) -> Bool? { ((try stat_field(stat, 9)) & ending_flag) != 0 }
 
+// The kernel's PF_SIGNALED, which is set once a thread has taken a fatal signal.
+const signaled_flag = 0x400
+
+// SIGKILL, in a mask of signals. Whatever ends a process sends it to each of the other threads.
+const kill_signal = 0x100
+
+// Says whether a thread is ending or is bound to, by its flags and the pending signals in field 31.
+pub fn parse_is_doomed(stat: [u8]) -> Bool? {
+  ((try stat_field(stat, 9)) & (ending_flag | signaled_flag)) != 0
+    or ((try stat_field(stat, 31)) & kill_signal) != 0
+}
+
 // The unit of the times in a `stat` file, whatever the kernel's own timer does.
 pub const clock_tick = 10ms
 

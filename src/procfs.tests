@@ -66,6 +66,7 @@ test "no bytes make a parser panic" (bytes: List<u8>) {
   _ = parse_name(bytes)
   _ = parse_thread_count(bytes)
   _ = parse_is_ending(bytes)
+  _ = parse_is_doomed(bytes)
   _ = parse_priority(bytes)
   _ = parse_time_run(bytes)
   _ = parse_counters(bytes)

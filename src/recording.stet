@@ -8,6 +8,8 @@ pub data Recording {
   ran: Duration = 0s,  // What the whole process's count gained, up to its last reading.
   ran_before_sampling: Duration = 0s,  // The part of that while its threads were first being found.
   was_refused: Bool = false,  // The kernel refused to show what a sleeping thread waited for.
+  halfway: Size = 0,  // The first sample of the watch's second half.
+  samples_ending: Size = 0,  // This many of the last samples may have seen the process ending.
 }
 
 pub data Window { length: Duration, samples: Size }
@@ -25,7 +27,13 @@ pub data Thread {
 
 // The samples from `start` up to `end` found a thread asleep. They're numbered from the watch's
 // start. `mutex` is the address of the one that it waited for.
-pub data Wait { start: Size, end: Size, cause: Cause, mutex: Int? = none } where start <= end
+pub data Wait {
+  start: Size,
+  end: Size,
+  cause: Cause,
+  mutex: Int? = none,
+  last_woken: Size = 0,  // The last sample to find that it had run, and was back at its mutex.
+} where start <= end
 
 // What one thread did in one window.
 pub data Activity {
@@ -63,12 +71,19 @@ pub fn Thread.sightings(self) -> Int {
 }
 
 // Records that a sample, which is later than any so far, found the thread asleep.
-pub fn Thread.add_wait(edit self, sample: Size, cause: Cause, mutex: Int?) {
+pub fn Thread.add_wait(
+  edit self,
+  sample: Size,
+  cause: Cause,
+  mutex: Int?,
+  is_new_sleep: Bool = false,
+) {
   if edit @waits.last() is some(last)
       and last.end == sample
       and last.cause == cause
       and last.mutex == mutex {
     last.end += 1
+    if is_new_sleep and mutex is not none { last.last_woken = sample }
     return
   }
 

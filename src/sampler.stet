@@ -19,7 +19,8 @@ type Watched {
   index: Size,  // Its position among the recording's threads.
   at_window_start: Counters,
   latest: Counters,
-  has_run: Bool = false,  // It may have run since the sample before the latest.
+  has_run: Bool = false,     // It may have run since the sample before the latest.
+  is_stalled: Bool = false,  // It's busy, but its count has stood still since then.
   state: State = :asleep,
   busy: List<Size> = [],
   fleeting: List<Size> = [],
@@ -35,6 +36,8 @@ type Sampler {
   watched: List<Watched> = [],
   recording: Recording,
   total_samples: Size = 0,
+  second_half: Deque<Duration> = Deque(),  // The time of each sample in that half of the watch.
+  last_going_on: Size = 0,  // The last sample to show that the process wasn't ending.
   ran_before_watch: Duration,
   start: MonotonicTime,
   priority: Priority,  // The watcher's own, when it was last read.
@@ -67,17 +70,29 @@ pub fn record(process: Process, schedule: Schedule, signals: SignalQueue) -> (Re
 
   loop {
     if sampler.watched.is_empty() and process.has_ended() {
-      return (sampler.recording, :process_ended)
+      return (sampler.finish(), :process_ended)
     }
 
     is_interrupted = sampler.record_window(schedule, deadline, signals)
     if is_interrupted or sampler.window_start >= deadline {
-      sampler.check_waiters_scheduling()
-      return (sampler.recording, if is_interrupted { :interrupted } else { :finished })
+      return (sampler.finish(), if is_interrupted { :interrupted } else { :finished })
     }
 
     sampler.find_new_threads()
   }
+}
+
+fn Sampler.finish(take self) -> Recording {
+  @check_waiters_scheduling()
+  @recording.halfway = @total_samples - @second_half.size
+
+  // A thread that ends its process runs until it has killed the others. That can show in the
+  // sample that it's done in, and in the next.
+  if @watched.all(thread => @process.is_doomed(thread.probe)) {
+    @recording.samples_ending = @total_samples - max(@last_going_on - 1, 0)
+  }
+
+  @recording
 }
 
 // This is called after the threads' first counters are read, and before their last. So all that the
@@ -132,6 +147,8 @@ fn Sampler.record_window(
     @look_at_one_sleeper()
     for position in 0..@watched.size { @record_wait(position, @total_samples) }
     @check_busy_scheduling()
+    @record_time(now - @start)
+    if @is_going_on() { @last_going_on = @total_samples }
     @total_samples += 1
 
     if is_interrupted or now >= end or @watched.all(thread => thread.state is :ended) {
@@ -181,6 +198,7 @@ fn Sampler.take_sample(edit self, sample: Size) {
       some(now) if is_same_thread(thread.latest, now, Clock.monotonic() - last_read) => {
         // A busy thread's count may be behind.
         thread.has_run = thread.state is :busy or now.ran > thread.latest.ran
+        thread.is_stalled = thread.state is :busy and now.ran == thread.latest.ran
         thread.latest = now
       }
       else => thread.state = :ended
@@ -198,6 +216,20 @@ fn Sampler.record_who_ran(edit self, time: Duration) {
   for thread in @watched {
     if thread.has_run { @recording.threads[thread.index].last_ran = time }
   }
+}
+
+fn Sampler.record_time(edit self, time: Duration) {
+  @second_half.push_back(time)
+  while @second_half.first() is some(first) and first * 2 <= time { _ = @second_half.pop_front() }
+}
+
+// A process can take long to end, as when it has much memory to free, and its threads leave their
+// waits at the very start of that. A stalled thread shows nothing, since it may have killed the
+// others and then lost its processor.
+fn Sampler.is_going_on(self) -> Bool {
+  @watched.any(thread => {
+    thread.state is not :ended and not thread.is_stalled and not @process.is_doomed(thread.probe)
+  })
 }
 
 // A look costs more than a whole sample of a few threads, so each sample gets just one, at a thread
@@ -244,7 +276,12 @@ fn Sampler.record_wait(edit self, position: Size, sample: Size) {
     }
   }
 
-  @recording.threads[thread.index].add_wait(sample, sleep.look.cause, sleep.look.mutex)
+  @recording.threads[thread.index].add_wait(
+    sample,
+    sleep.look.cause,
+    sleep.look.mutex,
+    sleep.samples == 1,
+  )
 }
 
 // A thread may be pinned and then freed, or raised and then lowered, or end, all within one window.

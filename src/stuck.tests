@@ -1,4 +1,5 @@
 // These tests watch a simulated process in which a mutex is waited for from start to end.
+import sim
 import sockets { FakeSignals }
 import system { FakeDisk }
 import tasks
@@ -26,11 +27,12 @@ test "it takes a watch of a second" {
 
 type Move = runs_unseen | is_busy_for_a_while | ends
 
-// Neither time is near the end of a window.
+// Neither time is near the end of a window. These watches are too short for their second halves to
+// make a mutex stuck.
 test "the last second is measured from the end of the watch, whatever a waiter last did" {
-  (time, is_stuck) = each((1200ms, true), (1300ms, false))
+  (time, is_stuck) = each((700ms, true), (800ms, false))
   move = each(Move.all)
-  expect is_stuck == is_called_stuck(2270ms, () => {
+  expect is_stuck == is_called_stuck(1770ms, () => {
     wait(100ms)
     show_on_futex(70, 90ms, 0x4040)  // With no work done, it could be taken for starved.
     wait(time - 100ms)
@@ -47,8 +49,8 @@ test "the last second is measured from the end of the watch, whatever a waiter l
 }
 
 test "a waiter that started in the last second ran in it" {
-  (time, is_stuck) = each((700ms, true), (1700ms, false))
-  expect is_stuck == is_called_stuck(2270ms, () => {
+  (time, is_stuck) = each((200ms, true), (1200ms, false))
+  expect is_stuck == is_called_stuck(1770ms, () => {
     wait(time)
     start_thread(72)
     show_on_futex(72, 0s, 0x4040)
@@ -108,4 +110,32 @@ test "a mutex is stuck though the process ends during the watch" {
 test "a watch that's too short to call it stuck calls none of its waiters spare" {
   text = report_on_hang(900ms, () => {})
   expect text.ends_with("none of its waiters was shown to be spare.\n\n{nothing}\n")
+}
+
+// Either signals woke them, or a holder that takes the mutex again at once.
+test "if they all wake between samples, it isn't stuck, but none of them is spare" {
+  text = report_on_hang(3s, () => {
+    for step in 1..30 {
+      wait(100ms)
+      show_on_futex(71 + step % 7, 1us * step, 0x4040)
+    }
+  })
+
+  expect text.ends_with("none of its waiters was shown to be spare.\n\n{nothing}\n")
+}
+
+test "the second half goes by the time, though the first had far fewer samples" {
+  (leaves, is_stuck) = each((1900ms, true), (2100ms, false))
+  text = report_on_hang(4s, () => {
+    sim.set_max_delay(5ms)
+    _ = tasks.sleep(1500ms)
+    sim.set_max_delay(0s)
+    wait(leaves - 1500ms)
+    for step in 0..19 {
+      show(71, "R", 100ms * step)
+      wait(100ms)
+    }
+  })
+
+  expect text.contains("stuck") == is_stuck
 }
