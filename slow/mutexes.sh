@@ -61,6 +61,13 @@ expect 1 'until interrupted'
 expect 1 'waiting for a processor may have hidden turns'
 expect_total "$nothing"
 
+watch 10s replaced 8 2000 100
+expect 1 '^In all, at least [67] of 33 threads can go\.$'
+
+watch 10s inboxes 8 2000 100
+expect_mutex 1 8 '.*' '.*' 'at least [56] of'
+expect_total "at least $(spare_waiters) of 9 threads can go."
+
 watch 10s hang 8 2000 100
 expect_mutex 1 '7|8' '.*' '.*' "it's stuck"
 expect 0 'spare'

@@ -154,8 +154,8 @@ test "the same threads aren't counted again for a mutex that they go on to" {
     if (thread + sample) % 8 < waiting { :waiting(0x40 + sample / 500) } else { :resting }
   })
 
-  spare = "at least {waiting} of its waiters are spare."
-  expect advice_on(recording) == [spare, spare, "In all, at least {total} threads can go."]
+  expect advice_on(recording)
+    == [are_spare(waiting), are_spare(waiting), "In all, at least {total} threads can go."]
 }
 
 test "the same threads' waits at two mutexes at once add up" {
@@ -165,8 +165,8 @@ test "the same threads' waits at two mutexes at once add up" {
     else => :resting
   })
 
-  spare = "at least 3 of its waiters are spare."
-  expect advice_on(recording) == [spare, spare, "In all, at least 6 of 8 threads can go."]
+  expect advice_on(recording)
+    == [are_spare(3), are_spare(3), "In all, at least 6 of 8 threads can go."]
 }
 
 // Threads 0 to 6 take turns, and thread 7 only ever waits. Plain sums would be 13, 7 and 3.
@@ -185,4 +185,95 @@ test "a group and a mutex that describe the same waiting aren't both counted in 
     "at least {spare} of its waiters are spare.",
     "In all, at least {spare} of 8 threads can go.",
   ]
+}
+
+// At each sample, a different `counts[n]` of the threads wait for mutex n, and the others rest.
+fn wait_in_turn(
+  thread: Int,
+  threads: Int,
+  sample: Int,
+  counts: [Int],
+  first: Int = 0x40,
+) -> made_up.Doing {
+  var place = (thread + sample) % threads
+  for index, count in counts {
+    if place < count { return :waiting(first + index) }
+    place -= count
+  }
+
+  :resting
+}
+
+fn are_spare(threads: Int) -> Text {
+  match threads {
+    0 => "none of its waiters was shown to be spare."
+    1 => "at least 1 of its waiters is spare."
+    else => "at least {threads} of its waiters are spare."
+  }
+}
+
+test "two mutexes with the same waiters count as the larger alone" {
+  (threads, larger, smaller) = each((16, 6, 4), (8, 3, 3))
+  recording = record_doings(
+    threads,
+    1000,
+    (thread, sample) => wait_in_turn(thread, threads, sample, [larger, smaller]),
+  )
+  expect advice_on(recording) == [
+    are_spare(larger),
+    are_spare(smaller),
+    "In all, at least {larger} of {threads} threads can go.",
+  ]
+}
+
+test "a group inside a mutex counts as the larger of the two" {
+  var rng = random.new(1)
+  holders = made_up.holders(edit rng, 15, 1, 20)
+  recording = record_doings(20, 5000, (thread, sample) => {
+    if thread >= 15 { return wait_in_turn(thread, 5, sample, [1]) }
+    if thread == holders[sample] {
+      :busy
+    } else {
+      wait_in_turn(thread + 14 - holders[sample], 15, 0, [6])
+    }
+  })
+
+  expect advice_on(recording)
+    == ["9 of 15 threads.", are_spare(7), "In all, at least 7 of 20 threads can go."]
+}
+
+// Threads 0 to 9 are one pool, and 10 to 14 another. At each sample, one that isn't waiting for its
+// own pool's mutex waits for the third, or else now and then works.
+test "two pools add up, unless a third mutex that they all wait for has spare waiters" {
+  (third, total) = each((0, 10), (1, 7))
+  recording = record_doings(15, 1000, (thread, sample) => {
+    (pool, size, waiting) = if thread < 10 { (0, 10, 7) } else { (1, 5, 3) }
+    if pool == sample % 2 and (thread + sample / 2) % size == size - 1 {
+      return if third == 0 and sample < 200 { :busy } else { :waiting(0x60) }
+    }
+
+    wait_in_turn(thread, size, sample / 2, [waiting], 0x40 + pool)
+  })
+
+  expect advice_on(recording) == [
+    are_spare(7),
+    are_spare(3),
+    are_spare(third),
+    "In all, at least {total} of 15 threads can go.",
+  ]
+}
+
+test "a mutex of each worker's own takes nothing from the total" {
+  recording = record_doings(9, 1000, (thread, sample) => {
+    held = sample / 125
+    if thread == 8 { return :resting }
+    if thread == held {
+      :waiting(0x50 + thread)
+    } else {
+      nap_in_turn((thread + 7 - held) % 8, 7, sample, 0x40)
+    }
+  })
+
+  expect advice_on(recording)
+    == [are_spare(6)] + List.filled(8, are_spare(0)) + ["In all, at least 6 of 9 threads can go."]
 }

@@ -22,6 +22,9 @@
 //   nap        like lock, but each also sleeps for WORK_US while holding it, and the last third
 //              have a mutex of their own
 //   nap-pi     like nap, but both mutexes inherit priority
+//   replaced   like lock, but the main thread joins them and starts as many more every 3 s
+//   inboxes    each locks and unlocks a mutex of its own, and then sleeps for WORK_US under a shared
+//              one. The main thread holds each one's own in turn, for 200 ms
 //   hang       like lock, but its holder sleeps for good from 4.3 s after the start
 //   leaver     like tight, but the first leaves for other work at 1.3 s, and the holder sleeps for
 //              good from 2.3 s
@@ -55,6 +58,7 @@
 static const char *kind;
 static long threads, work_us, rest_us, start_us;
 static pthread_mutex_t locks[2] = {PTHREAD_MUTEX_INITIALIZER, PTHREAD_MUTEX_INITIALIZER};
+static pthread_mutex_t inboxes[64];
 static pthread_cond_t has_jobs = PTHREAD_COND_INITIALIZER;
 static long jobs;
 static int semaphore;
@@ -91,6 +95,15 @@ static void hand_out_jobs(void) {
     jobs++;
     pthread_mutex_unlock(&locks[0]);
     pthread_cond_signal(&has_jobs);
+  }
+  exit(0);
+}
+
+static void hold_inboxes(void) {
+  for (long turn = 0; age_us() < 60000000; turn++) {
+    pthread_mutex_lock(&inboxes[turn % threads]);
+    usleep(200000);
+    pthread_mutex_unlock(&inboxes[turn % threads]);
   }
   exit(0);
 }
@@ -154,7 +167,7 @@ static void *worker(void *argument) {
       pthread_mutex_unlock(lock);
     }
   }
-  for (;;) {
+  for (long born = age_us(); !is("replaced") || age_us() < born + 3000000;) {
     long work = vary(work_us, &seed), rest = vary(rest_us, &seed);
     long into_cycle = is("batches") || is("mixed") ? age_us() % 4000000 : 0;
     if (is("batches") && into_cycle >= 2000000) usleep(4000000 - into_cycle);
@@ -170,6 +183,12 @@ static void *worker(void *argument) {
       take_job();
       compute(work);
       continue;
+    } else if (is("inboxes")) {
+      pthread_mutex_lock(&inboxes[number]);
+      pthread_mutex_unlock(&inboxes[number]);
+      pthread_mutex_lock(lock);
+      usleep(work);
+      pthread_mutex_unlock(lock);
     } else if (is("phases")) {
       while (micros(CLOCK_MONOTONIC) / 400000 % threads == number) compute(work);
     } else if (is("churn")) {
@@ -204,6 +223,16 @@ static void *worker(void *argument) {
     else if (is("timed") || is("free-timed")) rest_in_timed_wait(rest);
     else if (rest > 0) usleep(rest);
   }
+  return NULL;
+}
+
+static void replace_workers(void) {
+  pthread_t pool[threads];
+  while (age_us() < 60000000) {
+    for (long at = 0; at < threads; at++) pthread_create(&pool[at], NULL, worker, (void *)at);
+    for (long at = 0; at < threads; at++) pthread_join(pool[at], NULL);
+  }
+  exit(0);
 }
 
 int main(int count, char **arguments) {
@@ -234,6 +263,7 @@ int main(int count, char **arguments) {
     CPU_SET(sched_getcpu(), &one);
     if (sched_setaffinity(0, sizeof one, &one) != 0) return 1;
   }
+  if (is("replaced")) replace_workers();
   if (is("held") || is("arrivals")) pthread_mutex_lock(&locks[0]);
   for (long number = 0; number < threads || (is("arrivals") && age_us() < 60000000); number++) {
     pthread_t thread;
@@ -242,6 +272,7 @@ int main(int count, char **arguments) {
   }
   if (is("relay")) pthread_exit(NULL);
   if (is("held")) return usleep(rest_us);
+  if (is("inboxes")) hold_inboxes();
   if (is("pool")) hand_out_jobs();
   sleep(60);
   if (is("semaphore")) remove_semaphore_and_exit(0);
