@@ -1,6 +1,6 @@
 // Makes up recordings whose truth is known.
 import random { Rng }
-import ./recording { Activity, Recording, Thread, Window }
+import ./recording { Activity, Recording, Span, Thread, Window }
 
 pub const window_samples = 250
 pub const gap = 2ms
@@ -13,7 +13,13 @@ pub fn record(threads: Size, windows: Size, is_busy: fn(Int, Int) -> Bool) -> Re
   }
 
   for number in 0..threads {
-    var thread = Thread { id: 100 + number, name: "worker", fewest_processors: 4 }
+    var thread = Thread {
+      id: 100 + number,
+      name: "worker",
+      life: Span { start: 0, end: windows * window_samples },
+      fewest_processors: 4,
+    }
+
     for window in 0..windows {
       var busy = List<Size>()
       for sample in 0..window_samples {
@@ -48,6 +54,7 @@ pub fn record_doings(threads: Size, samples: Size, doing: fn(Int, Int) -> Doing)
 
   for number in 0..threads {
     edit thread = recording.threads[number]
+    thread.life.end = samples
     for sample in 0..samples {
       now = doing(number, sample)
       if now is :busy or (sample > 0 and now != doing(number, sample - 1)) {

@@ -14,9 +14,13 @@ pub data Recording {
 
 pub data Window { length: Duration, samples: Size }
 
+// The samples from `start` up to `end`, numbered from the watch's start.
+pub data Span { start: Size, end: Size }
+
 pub data Thread {
   id: Int,
   name: Text,
+  life: Span,  // The samples that found it alive.
   fewest_processors: Int,  // The fewest that it was allowed to use, whenever that was read.
   outranks_watcher: Bool = false,  // It did at any time that its priority was read.
   activity: Map<Size, Activity> = Map(),  // By window. It leaves out those with nothing to record.

@@ -3,7 +3,7 @@ import sockets { SignalQueue }
 import tasks
 import ./process { Look, Probe, Process }
 import ./procfs { Counters, Priority, State }
-import ./recording { Activity, Recording, Thread, Window }
+import ./recording { Activity, Recording, Span, Thread, Window }
 import ./standing { min_expected_overlaps, outranks }
 
 // On a processor that has no timer tick, a running thread's count is only updated this often.
@@ -22,6 +22,7 @@ type Watched {
   has_run: Bool = false,     // It may have run since the sample before the latest.
   is_stalled: Bool = false,  // It's busy, but its count has stood still since then.
   state: State = :asleep,
+  samples_alive: Size = 0,
   busy: List<Size> = [],
   fleeting: List<Size> = [],
   was_idle: Bool = false,
@@ -119,6 +120,7 @@ fn Sampler.find_new_threads(edit self) {
     @recording.threads.push(Thread {
       id,
       name,
+      life: Span { start: @total_samples, end: @total_samples },
       fewest_processors,
       outranks_watcher: outranks(priority, @priority),
       last_ran: @window_start - @start,
@@ -180,6 +182,7 @@ fn Sampler.take_sample(edit self, sample: Size) {
     // This stands if it ends, since that takes running.
     thread.has_run = thread.state is not :ended
     if thread.state is not :ended { thread.state = @process.state(edit thread.probe) }
+    if thread.state is not :ended { thread.samples_alive += 1 }
   }
 
   // A lock can still change hands between two reads, and a waiter can wake only to find it taken.
@@ -317,9 +320,9 @@ fn Sampler.close_window(edit self, window: Window) {
     activity = @watched[position].take_activity()
     is_idle = activity.sightings() == 0 and activity.ran == 0s and activity.waited == 0s
     was_idle = replace(edit @watched[position].was_idle, is_idle)
-    if not is_idle {
-      @recording.threads[@watched[position].index].activity[@recording.windows.size] = activity
-    }
+    edit recorded = @recording.threads[@watched[position].index]
+    recorded.life.end = recorded.life.start + @watched[position].samples_alive
+    if not is_idle { recorded.activity[@recording.windows.size] = activity }
 
     // This takes several reads, and a process may have thousands of idle threads.
     if not (is_idle and was_idle) { @refresh(position) }

@@ -75,6 +75,25 @@ test "a thread that ends keeps what it did, and the others go on" {
   expect recording.threads[1].activity.keys() == [0, 1]
 }
 
+// The second may start just as a window ends, and so be found before the first is seen to be gone.
+test "a thread's life covers all that it was seen to do, and never meets its replacement's" {
+  start_process()
+  start_thread(71)
+  show(71, "R", 0s)
+  recording = record_during(1200ms, () => {
+    wait(1ms * each(495..=510))
+    show(71, "Z", 0s)
+    start_thread(72)
+    show(72, "R", 0s)
+  })
+
+  [main, first, second] = recording.threads else panic("there are three threads")
+  expect main.life == Span { start: 0, end: recording.samples() }
+  expect first.life == Span { start: 0, end: first.sightings() }
+  expect second.life == Span { start: main.life.end - second.sightings(), end: main.life.end }
+  expect first.life.end <= second.life.start
+}
+
 test "the watch ends when the process does" {
   start_process()
   ((recording, ending), _) = tasks.all(
