@@ -1,7 +1,7 @@
 // These tests read the total that ends the report, for made-up watches.
 import random
 import ./made_up { record_doings }
-import ./recording { Recording, Wait }
+import ./recording { Recording, Span, Wait }
 import ./report
 
 const nothing = "In all, nothing shows that any thread can go."
@@ -276,4 +276,27 @@ test "a mutex of each worker's own takes nothing from the total" {
 
   expect advice_on(recording)
     == [are_spare(6)] + List.filled(8, are_spare(0)) + ["In all, at least 6 of 9 threads can go."]
+}
+
+// Threads 0 to 23 are three pools, and any others are a fourth. None of them waits for a mutex.
+test "pools that live one after another aren't added up, but one that outlives them is added" {
+  (others, total) = each((0, "7 of 24"), (4, "10 of 28"))
+  var rng = random.new(1)
+  eight = made_up.holders(edit rng, 8, 1, 36)
+  four = made_up.holders(edit rng, 4, 1, 36)
+  var recording = made_up.record(24 + others, 36, (thread, sample) => {
+    thread == eight[sample] + sample / 3000 * 8 or thread == four[sample] + 24
+  })
+
+  for number in 0..24 {
+    recording.threads[number].life = Span {
+      start: number / 8 * 3000,
+      end: number / 8 * 3000 + 3000,
+    }
+  }
+
+  expect advice_on(recording)
+    == List<Text>.filled(3, "1 of 8 threads.")
+      + List<Text>.filled(others / 4, "1 of 4 threads.")
+      + ["In all, at least {total} threads can go."]
 }

@@ -1,10 +1,15 @@
 // These tests try the total on drawn advice, whose groups and mutexes may share threads.
 import random
 import ./mutexes { Advice }
+import ./recording { Span }
 import ./usage { Usage, Waits }
 
-// `offers` has each group's or mutex's threads, and how many of them its advice lets go.
-data Drawn { groups: List<Group>, listed: List<Mutex>, offers: List<(List<Size>, Int)> }
+const samples = 8
+
+// A group's or a mutex's threads, and how many of them its advice lets go.
+data Offer { threads: List<Size>, number: Int, is_group: Bool }
+
+data Drawn { lives: List<Span>, groups: List<Group>, listed: List<Mutex>, offers: List<Offer> }
 
 fn group_of(members: [Size], keep: Size, is_hidden: Bool) -> Group {
   waits = Waits { job: 100 * (keep - 1), unseen: if is_hidden { 1000 } else { 0 } }
@@ -15,22 +20,39 @@ fn mutex_of(waiters: [Size], advice: Advice) -> Mutex {
   Mutex { address: 0x40, waiters, samples_waited: 100, total_waiting: 100, advice }
 }
 
+fn life_around(edit rng: random.Rng, sample: Size) -> Span {
+  reach = rng.below(samples)
+  Span {
+    start: max(sample - rng.below(reach + 1), 0),
+    end: min(sample + 1 + rng.below(reach + 1), samples),
+  }
+}
+
 fn draw(seed: u64) -> Drawn {
-  var rng = random.new(seed), drawn = Drawn { groups: [], listed: [], offers: [] }
+  var rng = random.new(seed), drawn = Drawn { lives: [], groups: [], listed: [], offers: [] }
   threads = 2 + rng.below(20)
 
   var next = 0
-  for _ in 0..rng.below(3) {
+  for _ in 0..rng.below(5) {
     size = 2 + rng.below(4)
     if next + size > threads { break }
     members: List<Size> = List.filled_by(size, at => next + at)
     (keep, is_hidden) = (1 + rng.below(size), rng.chance(0.3))
     drawn.groups.push(group_of(members, keep, is_hidden))
-    drawn.offers.push((members, if is_hidden { 0 } else { size - keep }))
+    drawn.offers.push(Offer {
+      threads: members,
+      number: if is_hidden { 0 } else { size - keep },
+      is_group: true,
+    })
+
+    together = rng.below(samples)
+    for _ in members { drawn.lives.push(life_around(edit rng, together)) }
     next += size
   }
 
-  for _ in 0..rng.below(4) {
+  for _ in next..threads { drawn.lives.push(life_around(edit rng, rng.below(samples))) }
+
+  for _ in 0..rng.below(6) {
     first = rng.below(threads)
     waiters: List<Size> = List.filled_by(1 + rng.below(min(threads - first, 8)), at => first + at)
     advice: Advice = if rng.chance(0.1) {
@@ -43,7 +65,9 @@ fn draw(seed: u64) -> Drawn {
     }
 
     drawn.listed.push(mutex_of(waiters, advice))
-    if advice is :spare(spare) { drawn.offers.push((waiters, spare)) }
+    if advice is :spare(spare) {
+      drawn.offers.push(Offer { threads: waiters, number: spare, is_group: false })
+    }
   }
 
   drawn
@@ -51,12 +75,13 @@ fn draw(seed: u64) -> Drawn {
 
 fn Drawn.total(self) -> Size { count(@groups, @listed) }
 
-fn Drawn.sum(self) -> Int { @offers.sum(((_, number)) => number) }
+fn Drawn.sum(self) -> Int { @offers.sum(offer => offer.number) }
 
 // Each piece of advice can drop its number from threads that no other names.
 fn Drawn.has_room(self) -> Bool {
-  @offers.all(((threads, number)) => {
-    number <= threads.count(thread => @offers.count(((others, _)) => others.has(thread)) == 1)
+  @offers.all(offer => {
+    offer.number
+      <= offer.threads.count(thread => @offers.count(other => other.threads.has(thread)) == 1)
   })
 }
 
@@ -73,9 +98,9 @@ test "the total can be dropped without emptying a pool, or touching a thread tha
   drawn = draw(seed)
   picked = pick(drawn.groups, drawn.listed)
   expect drawn.total() <= picked.size
-  for (threads, _) in drawn.offers { expect threads.any(thread => not picked.has(thread)) }
+  for offer in drawn.offers { expect offer.threads.any(thread => not picked.has(thread)) }
   for thread in picked {
-    expect drawn.offers.any(((threads, number)) => number > 0 and threads.has(thread))
+    expect drawn.offers.any(offer => offer.number > 0 and offer.threads.has(thread))
   }
 }
 
@@ -107,4 +132,40 @@ test "the drawn advice both adds up and overlaps" {
   all = List.filled_by(1000, seed => draw(u64(seed))).filter(drawn => drawn.offers.size >= 2)
   expect all.count(drawn => drawn.has_room() and drawn.sum() > 0) >= 50
   expect all.count(drawn => drawn.total() < drawn.sum()) >= 50
+}
+
+// This and the next follow README.md's rules one by one, and slowly.
+fn Drawn.offers_at(self, sample: Int) -> List<Offer> {
+  @offers.filter(offer => {
+    living = offer.threads.count(thread => @lives[thread].start <= sample < @lives[thread].end)
+    offer.number > 0 and if offer.is_group { living == offer.threads.size } else { living > 0 }
+  })
+}
+
+// Merges two pieces that share a thread, for as long as there are any.
+fn add_up(offers: [Offer]) -> Int {
+  for later, second in offers {
+    for earlier, first in offers[..later] {
+      if not first.threads.any(thread => second.threads.has(thread)) { continue }
+      var merged = copy offers
+      merged[earlier].threads += second.threads
+      merged[earlier].number = max(first.number, second.number)
+      _ = merged.remove(later)
+      return add_up(merged)
+    }
+  }
+
+  offers.sum(offer => offer.number)
+}
+
+fn Drawn.totals(self) -> List<Int> {
+  List.filled_by(samples, sample => add_up(@offers_at(sample)))
+}
+
+test "the total is that of the model's best moment, and at least any one piece of advice" (
+  seed: u64,
+) {
+  drawn = draw(seed)
+  expect drawn.total() == drawn.totals().max()
+  expect drawn.offers.all(offer => offer.number <= drawn.total())
 }
