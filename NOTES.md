@@ -2,7 +2,6 @@
 
 ## Open questions
 - Should a group add to the total if its mutex is stuck? Eight threads that take turns for 2 s, sleeping for 0.1 ms between, and then hang can be found as a group. The last line is then "at least 6 of 9 threads can go. 1 mutex is stuck." I kept that, since the total has to be at least the largest piece of advice.
-- Is this the total that you want when pieces of advice name the same threads? Adding them up counts those threads twice. A group of 7 with "Keep: 1", inside a mutex with 7 of 8 spare, would give "13 of 8", against rules 6 and 14. With "Keep: 4" and 4 spare it would leave one thread where both say that four are needed. So those give 7 and 4, by the rules on the total below. Two mutexes with 3 spare each among the same 8 waiters still give 6, as the ticket says. That's right if they're in use together, but too many if they're used in separate phases by threads that hardly compute.
 
 ## Rules that must always hold
 1. A thread that's confined to one processor is never blamed on a lock.
@@ -24,14 +23,13 @@
 17. A group whose waits couldn't be seen never adds to the total.
 18. A thread that outranks the watcher is never in a group, and never adds to the total.
 19. A mutex that's waited for and never let go, all through the watch's second half, has no spare waiters.
+20. The total is at least the largest piece of advice, and never adds up advice that shares a thread, or whose threads never lived at the same time.
 
 Rules 8 and 9 go by the rule on sleep: all sleep on a futex, a file lock or a System V semaphore is waiting for a turn, even if it's really a rest, and any other sleep is part of the job.
 
 Rules 13 to 15 go by the rule on mutexes: a thread waits for one when it's asleep in a plain futex wait for the value 2, or on a futex lock that inherits priority. Any other sleep that makes the same call, as musl's condition variables do, counts too.
 
 Rule 19 goes by what the samples see: a waiter that's seen to wake is taken to show that the mutex was let go, even if it only had a signal or its process was stopped.
-
-Rules 6 and 14 hold for the total too: it never takes all of a group's threads, or all the waiters of a mutex that says how many are spare.
 
 ## Other rules
 - "Far less often than chance" is at most half as often.
@@ -76,8 +74,7 @@ Rules 6 and 14 hold for the total too: it never takes all of a group's threads, 
 - A waiter that wakes, and is waiting again by the next sample, hasn't ended its wait. But the thread that waits through the second half has to do so without waking. If each of them woke, the mutex may have been let go and taken again at once, so that rule only leaves it with no spare waiters.
 - A process is ending once all of its threads have been killed or have begun to exit, however long the rest takes. A wait that ends in the two samples before that is put down to it too.
 - Once the kernel has refused to show what a live thread waits for, it isn't asked again. Mutexes that were seen before that are still listed. If no thread sleeps, nothing is refused.
-- The total counts each thread once. The mutexes' spare waiters are picked first, in their order, and then each group's threads. Each starts with the threads that the fewest other pieces of advice would drop.
-- A member that's already counted as a spare waiter is one of its group's threads beyond the number to keep. A waiter that's already counted for another mutex is one of this mutex's spare waiters only if adding them all would leave it no waiter.
+- For the total, a moment is a sample, and a thread is alive from the first sample after it's found until one finds that it has ended. Two mutexes share a thread even if it has ended.
 - `--pairs` leaves out pairs in separate phases, and threads that were set aside.
 - Each thread takes two open files. If the system's limit is too low for that, the watch fails and says so.
 - A sample takes a few microseconds for each thread, and a few more for each that has just fallen asleep, so a process with thousands gets fewer samples than `--every` asks for.

@@ -134,7 +134,7 @@ test "groups and mutexes add up, and idle threads are in the count" {
   ]
 }
 
-test "a thread that once strayed to another pool's mutex takes nothing from the total" {
+test "a thread that once strayed to another pool's mutex makes the two count as one" {
   strays = each(1, 4, 12)
   recording = record_doings(12, 1000, (thread, sample) => {
     is_straying = sample == 500 and thread < strays
@@ -145,7 +145,7 @@ test "a thread that once strayed to another pool's mutex takes nothing from the 
     nap_in_turn(thread - 8, 4, sample, if is_straying { 0x40 } else { 0x50 })
   })
 
-  expect advice_on(recording).last() == "In all, at least 10 of 12 threads can go."
+  expect advice_on(recording).last() == "In all, at least 7 of 12 threads can go."
 }
 
 test "the same threads aren't counted again for a mutex that they go on to" {
@@ -156,17 +156,6 @@ test "the same threads aren't counted again for a mutex that they go on to" {
 
   expect advice_on(recording)
     == [are_spare(waiting), are_spare(waiting), "In all, at least {total} threads can go."]
-}
-
-test "the same threads' waits at two mutexes at once add up" {
-  recording = record_doings(8, 1000, (thread, sample) => match (thread + sample) % 8 {
-    0..=2 => :waiting(0x40)
-    3..=5 => :waiting(0x50)
-    else => :resting
-  })
-
-  expect advice_on(recording)
-    == [are_spare(3), are_spare(3), "In all, at least 6 of 8 threads can go."]
 }
 
 // Threads 0 to 6 take turns, and thread 7 only ever waits. Plain sums would be 13, 7 and 3.

@@ -339,7 +339,7 @@ fn describe_advice(advice: Advice) -> Text {
 }
 
 fn describe_total(recording: Recording, groups: [Group], listed: [Mutex]) -> Text {
-  can_go = surplus.count(groups, listed)
+  can_go = surplus.count(recording.threads.map(thread => thread.life), groups, listed)
   var text = if can_go == 0 {
     "In all, nothing shows that any thread can go."
   } else {

@@ -1,7 +1,6 @@
 // These tests try the total on drawn advice, whose groups and mutexes may share threads.
 import random
 import ./mutexes { Advice }
-import ./recording { Span }
 import ./usage { Usage, Waits }
 
 const samples = 8
@@ -73,64 +72,57 @@ fn draw(seed: u64) -> Drawn {
   drawn
 }
 
-fn Drawn.total(self) -> Size { count(@groups, @listed) }
+fn Drawn.total(self) -> Int { count(@lives, @groups, @listed) }
 
 fn Drawn.sum(self) -> Int { @offers.sum(offer => offer.number) }
 
-// Each piece of advice can drop its number from threads that no other names.
-fn Drawn.has_room(self) -> Bool {
-  @offers.all(offer => {
-    offer.number
-      <= offer.threads.count(thread => @offers.count(other => other.threads.has(thread)) == 1)
-  })
+// This stands for `count` if every thread lives throughout.
+fn count_together(groups: [Group], listed: [Mutex]) -> Int {
+  count(List.filled(30, Span { start: 0, end: samples }), groups, listed)
 }
 
-test "the total is the plain sum if each piece of advice has enough threads of its own" (
+fn Drawn.is_separate(self) -> Bool {
+  named = @offers.filter(offer => offer.number > 0).flat_map(offer => offer.threads)
+  Set.of(named).size == named.size
+}
+
+test "the total is the plain sum just if no advice shares a thread, when they all live together" (
   seed: u64,
 ) {
   drawn = draw(seed)
-  expect if drawn.has_room() { drawn.total() == drawn.sum() } else { drawn.total() <= drawn.sum() }
-}
-
-test "the total can be dropped without emptying a pool, or touching a thread that no advice lets go" (
-  seed: u64,
-) {
-  drawn = draw(seed)
-  picked = pick(drawn.groups, drawn.listed)
-  expect drawn.total() <= picked.size
-  for offer in drawn.offers { expect offer.threads.any(thread => not picked.has(thread)) }
-  for thread in picked {
-    expect drawn.offers.any(offer => offer.number > 0 and offer.threads.has(thread))
-  }
+  total = count_together(drawn.groups, drawn.listed)
+  expect if drawn.is_separate() { total == drawn.sum() } else { total < drawn.sum() }
 }
 
 test "a group whose waits couldn't be seen never adds to the total" (seed: u64) {
   drawn = draw(seed)
   seen = drawn.groups.filter(group => group.usage.waits.unseen == 0)
-  expect drawn.total() <= count(seen, drawn.listed)
+  expect drawn.total() == count(drawn.lives, seen, drawn.listed)
 }
 
 test "nor does it by making one mutex leave more for the next" {
   seen = group_of([0, 1], 1, false)
   listed = [mutex_of([0, 1, 2, 3, 4, 5], :spare(5)), mutex_of([3, 4, 5, 6, 7], :spare(2))]
-  expect count([seen, group_of([2, 3, 4, 5], 1, true)], listed) <= count([seen], listed)
+  expect count_together([seen, group_of([2, 3, 4, 5], 1, true)], listed)
+    == count_together([seen], listed)
 }
 
-test "with one group and one mutex, the total is no less than either gives alone" {
+test "with one group and one mutex, the total is the larger unless they share no thread" {
   (keep, spare, first) = (each(1..=4), each(0..5), each(0..=4))
   groups: List<Group> = [group_of([0, 1, 2, 3], keep, false)]
   listed: List<Mutex> = [mutex_of(List.filled_by(5, at => first + at), :spare(spare))]
-  expect count(groups, listed) >= max(4 - keep, spare)
+  expect count_together(groups, listed)
+    == if first == 4 { 4 - keep + spare } else { max(4 - keep, spare) }
 }
 
-test "three mutexes that share their waiters in a ring each keep one" {
+test "three mutexes that share their waiters in a ring count as one" {
   waiters: List<List<Size>> = [[0, 1], [1, 2], [0, 2]]
-  expect count([], waiters.map(pair => mutex_of(pair, :spare(1)))) == 1
+  expect count_together([], waiters.map(pair => mutex_of(pair, :spare(1)))) == 1
 }
 
 test "the drawn advice both adds up and overlaps" {
   all = List.filled_by(1000, seed => draw(u64(seed))).filter(drawn => drawn.offers.size >= 2)
-  expect all.count(drawn => drawn.has_room() and drawn.sum() > 0) >= 50
+  expect all.count(drawn => drawn.offers.all(offer => offer.number < drawn.total())) >= 50
   expect all.count(drawn => drawn.total() < drawn.sum()) >= 50
 }
 
@@ -168,4 +160,12 @@ test "the total is that of the model's best moment, and at least any one piece o
   drawn = draw(seed)
   expect drawn.total() == drawn.totals().max()
   expect drawn.offers.all(offer => offer.number <= drawn.total())
+}
+
+test "the best moment may come when a mutex that joined two pools has lost its last waiter" {
+  lives = [8, 3, 3, 8].map(end => Span { start: 0, end: Size(end) })
+  waiters: List<List<Size>> = [[0, 1], [1, 2], [2, 3]]
+  listed = waiters.map(pair => mutex_of(pair, :spare(1)))
+  expect count_together([], listed) == 1
+  expect count(lives, [], listed) == 2
 }
