@@ -99,3 +99,71 @@ test "a pool that follows another is a group of its own" {
 test "there are no groups in next to nothing" {
   expect groups_in(made_up.record(each(0, 1, 2), each(0, 1), (_, _) => true)).is_empty()
 }
+
+// Each thread lives for a stretch of the watch, in which it takes turns at one of two locks with
+// whoever else is alive. A lock has a few places, and threads in the same place work together.
+fn draw_watch(seed: u64) -> Recording {
+  var rng = random.new(seed)
+  places = [2 + rng.below(3), 2 + rng.below(3)]
+  holders = places.map(count => made_up.holders(edit rng, count, 1, 8))
+  threads = List.filled_by(8 + rng.below(10), _ => {
+    (lock, start) = (rng.below(2), rng.below(3) * rng.below(800))
+    (lock, rng.below(places[lock]), start, start + 400 + rng.below(2000))
+  })
+
+  made_up.record(threads.size, 8, (thread, sample) => {
+    (lock, place, start, end) = threads[thread]
+    start <= sample < end and holders[lock][sample] == place
+  })
+}
+
+// Takes the largest group that any thread gathers, starting again each time.
+fn model_groups(recording: Recording, pairs: Pairs) -> List<List<Size>> {
+  all: List<Size> = List.filled_by(recording.threads.size, thread => thread)
+  var left = all.sorted_by(a => -all.count(b => are_rivals(pairs, a, b)))
+  var groups = List<List<Size>>()
+  loop {
+    var best = List<Size>()
+    for seed in left {
+      var members: List<Size> = [seed]
+      for other in left {
+        if members.all(member => are_rivals(pairs, member, other)) { members.push(other) }
+      }
+
+      is_larger = members.size > max(best.size, 1)
+      if is_larger and usage.measure(recording, members).stays_near_one() {
+        best = members.sorted()
+      }
+    }
+
+    if best.is_empty() { return groups }
+    left.retain(thread => not best.has(thread))
+    groups.push(best)
+  }
+}
+
+test "the pairs and the groups are those of a slow model, in the same order" (seed: u64) {
+  set_time_limit(120s)
+  recording = draw_watch(seed)
+  found = analyze(recording)
+
+  var pairs = Pairs()
+  candidates = find_candidates(recording)
+  for at, a in candidates {
+    for b in candidates[at + 1..] {
+      each_pair =
+        pair.compare(recording, recording.threads[a], recording.threads[b], found.max_chance)
+      if each_pair.verdict is not :separate_phases { pairs[(a, b)] = each_pair }
+    }
+  }
+
+  expect found.pairs == pairs and found.pairs.keys() == pairs.keys()
+  expect found.groups.map(group => group.members) == model_groups(recording, pairs)
+}
+
+test "the drawn watches often have several groups" {
+  expect List
+      .filled_by(40, seed => groups_in(draw_watch(u64(seed))))
+      .count(groups => groups.size >= 2)
+    >= 10
+}

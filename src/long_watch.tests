@@ -18,3 +18,23 @@ test "slow turns in a long window are reported in time" {
   expect last_line(Shape { workers: 8, turn: 1000, window: 300_000 }, 1)
     == "In all, at least 7 of 8 threads can go."
 }
+
+test "so is one whose workers are replaced one at a time, which chains them all together" {
+  expect last_line(Shape { ..pairs, life: 640, is_staggered: true }, 32_000)
+    == "In all, at least 1 of 4,001 threads can go."
+}
+
+test "so is one with a thread that outlives the pools, in them or beside them" {
+  shape = each(Shape { ..pairs, first_stays: true }, Shape { ..pairs, has_bystander: true })
+  expect last_line(shape, 16_000).starts_with("In all, at least 1 of ")
+}
+
+test "so is one whose rivals never make a group, though one thread is a rival of all" {
+  expect last_line(Shape { ..pairs, first_stays: true, is_light: true }, 32_000)
+    == "In all, at least 1 of 4,001 threads can go."
+}
+
+test "so are quick turns in a long window" {
+  expect last_line(Shape { workers: 2, window: 500_000 }, 1)
+    == "In all, at least 1 of 2 threads can go."
+}
