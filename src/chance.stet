@@ -4,6 +4,7 @@
 // is modeled by rotating one thread's samples around each window by a random amount. That keeps
 // both threads' bursts as they were, and destroys only their timing against each other.
 import ./overlap { Overlap }
+import ./rotations
 
 // Returns an upper bound on the share of rotations that overlap no more than was seen.
 //
@@ -24,15 +25,8 @@ pub fn of_so_little(overlaps: [Overlap]) -> F64 {
 
 // Maps each amount of overlap to the number of rotations that give it.
 fn tally_rotations(overlap: Overlap) -> Map<Int, Int> {
-  var by_rotation = List.filled(overlap.samples, 0)
-  for a in overlap.first {
-    for b in overlap.second {
-      by_rotation[if a >= b { a - b } else { a - b + overlap.samples }] += 1
-    }
-  }
-
   var tally = Map<Int, Int>()
-  for together in by_rotation { tally.increment(together) }
+  for together in rotations.overlaps(overlap) { tally.increment(together) }
   tally
 }
 
@@ -40,8 +34,8 @@ fn tally_rotations(overlap: Overlap) -> Map<Int, Int> {
 // means that this rate gives no bound.
 fn log_factor(overlap: Overlap, tally: Map<Int, Int>, rate: F64) -> F64 {
   var sum = 0.0
-  for together, rotations in tally {
-    sum += F64(rotations) * (rate * F64(overlap.together - together)).exp()
+  for together, count in tally {
+    sum += F64(count) * (rate * F64(overlap.together - together)).exp()
   }
 
   (sum / F64(overlap.samples)).ln()
