@@ -8,7 +8,9 @@ fn time_report(shape: Shape, length: Duration) -> Duration {
   start = Clock.monotonic()
   text = report.write(100, recording, :finished, false)
   time = Clock.monotonic() - start
-  Console.print("{time.ms()} ms for {length}, in windows of {gap * shape.window}: {text.lines().last() else ""}")
+  Console.print(
+    "{time.ms()} ms for {length}, in windows of {gap * shape.window}: {text.lines().last() else ""}"
+  )
   time
 }
 

@@ -7,22 +7,28 @@ pub const gap = 2ms
 
 // Threads get the ids 100 and up. A thread runs for all the time that it's busy, and never waits.
 pub fn record(threads: Size, windows: Size, is_busy: fn(Int, Int) -> Bool) -> Recording {
-  var recording = Recording {
-    windows: List.filled(windows, Window { length: gap * window_samples, samples: window_samples }),
-    halfway: windows * window_samples / 2,
+  record_samples(threads, windows * window_samples, is_busy)
+}
+
+fn record_samples(threads: Size, samples: Size, is_busy: fn(Int, Int) -> Bool) -> Recording {
+  var recording = Recording()
+  recording.halfway = samples / 2
+  for start in 0..samples by window_samples {
+    size = min(samples - start, window_samples)
+    recording.add_window(Window { length: gap * size, samples: size })
   }
 
   for number in 0..threads {
     var thread = Thread {
       id: 100 + number,
       name: "worker",
-      life: Span { start: 0, end: windows * window_samples },
+      life: Span { start: 0, end: samples },
       fewest_processors: 4,
     }
 
-    for window in 0..windows {
+    for window in 0..recording.windows.size {
       var busy = List<Size>()
-      for sample in 0..window_samples {
+      for sample in 0..recording.windows[window].samples {
         if is_busy(number, window * window_samples + sample) { busy.push(sample) }
       }
 
@@ -42,19 +48,10 @@ pub type Doing = busy | waiting(Int) | resting
 // Like `record`, but each sleep is recorded too, and a thread has to run to go from one to another.
 // A watch needn't end at the end of a window.
 pub fn record_doings(threads: Size, samples: Size, doing: fn(Int, Int) -> Doing) -> Recording {
-  var recording = record(threads, samples.ceil_div(window_samples), (thread, sample) => {
-    sample < samples and doing(thread, sample) is :busy
-  })
-
-  recording.halfway = samples / 2
-  rest = samples % window_samples
-  if rest > 0 {
-    recording.windows[samples / window_samples] = Window { length: gap * rest, samples: rest }
-  }
-
+  var recording =
+    record_samples(threads, samples, (thread, sample) => doing(thread, sample) is :busy)
   for number in 0..threads {
     edit thread = recording.threads[number]
-    thread.life.end = samples
     for sample in 0..samples {
       now = doing(number, sample)
       if now is :busy or (sample > 0 and now != doing(number, sample - 1)) {

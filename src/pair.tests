@@ -79,7 +79,7 @@ test "unrelated threads pass for rivals no more often than the limit on chance" 
 fn compare_pictures(pictures: [Text]) -> Pair {
   var recording = made_up.record(2, 0, (_, _) => false)
   for index, picture in pictures {
-    recording.windows.push(Window { length: made_up.gap * picture.size, samples: picture.size })
+    recording.add_window(Window { length: made_up.gap * picture.size, samples: picture.size })
     for thread, own in "ab".bytes {
       var busy = List<Size>()
       for sample, mark in picture.bytes {

@@ -2,15 +2,26 @@
 // window by window, so that a program whose behavior changes isn't judged by its average.
 import ./procfs { Cause, Place }
 
-pub data Recording {
-  windows: List<Window> = [],
-  threads: List<Thread> = [],
-  ran: Duration = 0s,  // What the whole process's count gained, up to its last reading.
-  ran_before_sampling: Duration = 0s,  // The part of that while its threads were first being found.
-  was_refused: Bool = false,  // The kernel refused to show what a sleeping thread waited for.
-  halfway: Size = 0,  // The first sample of the watch's second half.
-  samples_ending: Size = 0,  // This many of the last samples may have seen the process ending.
+pub type Recording {
+  pub readonly windows: List<Window> = [],
+
+  // These follow from the windows. They're kept because a report needs them for every thread.
+  pub readonly starts: List<Size> = [],  // Each window's first sample, from the watch's start.
+  samples_taken: Size = 0,
+  time_taken: Duration = 0s,
+
+  pub threads: List<Thread> = [],
+  pub ran: Duration = 0s,  // What the whole process's count gained, up to its last reading.
+  // The part of that while its threads were first being found.
+  pub ran_before_sampling: Duration = 0s,
+  pub was_refused: Bool = false,  // The kernel refused to show what a sleeping thread waited for.
+  pub halfway: Size = 0,          // The first sample of the watch's second half.
+  pub samples_ending: Size = 0,   // This many of the last samples may have seen the process ending.
 }
+  claim @samples_taken == @windows.sum(window => window.samples)
+  claim @time_taken == @windows.sum(window => window.length)
+  claim @starts.size == @windows.size
+    and every index, start in @starts { start == @windows[..index].sum(window => window.samples) }
 
 pub data Window { length: Duration, samples: Size }
 
@@ -47,15 +58,26 @@ pub data Activity {
   waited: Duration,
 }
 
+pub fn Recording.new() -> Recording { Recording {} }
+
+pub fn Recording.add_window(edit self, window: Window) {
+  @starts.push(@samples_taken)
+  @windows.push(window)
+  @samples_taken += window.samples
+  @time_taken += window.length
+}
+
 pub fn Recording.length(self) -> Duration {
   claim result == @windows.sum(window => window.length)
 
-  var total = 0s
-  for window in @windows { total += window.length }
-  total
+  @time_taken
 }
 
-pub fn Recording.samples(self) -> Int { @windows.sum(window => window.samples) }
+pub fn Recording.samples(self) -> Int {
+  claim result == @windows.sum(window => window.samples)
+
+  @samples_taken
+}
 
 pub fn Thread.busy_samples(self) -> Int {
   claim result == @activity.values().sum(activity => activity.busy.size)

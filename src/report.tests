@@ -45,7 +45,9 @@ test "the whole report" {
 
 // One thread runs throughout a watch of 10 s, and the whole process runs for `ran`.
 fn summary_with_total(ran: Duration) -> Text {
-  summary(100, Recording { ..made_up.record(1, 20, (_, _) => true), ran }, :finished)
+  var recording = made_up.record(1, 20, (_, _) => true)
+  recording.ran = ran
+  summary(100, recording, :finished)
 }
 
 test "says what went to unseen threads, from a tenth of a processor up" {

@@ -54,10 +54,10 @@ type Sampler {
 pub fn record(process: Process, schedule: Schedule, signals: SignalQueue) -> (Recording, Ending) {
   start = Clock.monotonic()
   deadline = start + schedule.length
-  ran_before_watch = process.time_run() else return (Recording {}, :process_ended)
+  ran_before_watch = process.time_run() else return (Recording(), :process_ended)
   var sampler = Sampler {
     process,
-    recording: Recording {},
+    recording: Recording(),
     ran_before_watch,
     start,
     priority: process.watcher_priority(),
@@ -328,7 +328,7 @@ fn Sampler.close_window(edit self, window: Window) {
     if not (is_idle and was_idle) { @refresh(position) }
   }
 
-  @recording.windows.push(window)
+  @recording.add_window(window)
   @watched.retain(thread => thread.state is not :ended)
   @reorder()
 }

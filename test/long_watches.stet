@@ -24,11 +24,12 @@ fn Shape.starts_thread(self, place: Size, sample: Size) -> Bool {
 }
 
 pub fn record(shape: Shape, windows: Size) -> Recording {
-  var recording = Recording { halfway: windows * shape.window / 2 }, rng = random.new(1)
+  var recording = Recording(), rng = random.new(1)
+  recording.halfway = windows * shape.window / 2
   var current = List.filled(shape.workers + Int(shape.has_bystander), Size(0))
   var holder = 0, turn_end = 0
   for window in 0..windows {
-    recording.windows.push(Window { length: gap * shape.window, samples: shape.window })
+    recording.add_window(Window { length: gap * shape.window, samples: shape.window })
     for offset in 0..shape.window {
       sample = window * shape.window + offset
       if sample >= turn_end {
@@ -40,13 +41,19 @@ pub fn record(shape: Shape, windows: Size) -> Recording {
         if shape.starts_thread(place, sample) {
           current[place] = recording.threads.size
           life = Span { start: sample, end: sample }
-          recording.threads.push(Thread { id: 100 + current[place], name: "worker", life, fewest_processors: 4 })
+          recording.threads.push(Thread {
+            id: 100 + current[place],
+            name: "worker",
+            life,
+            fewest_processors: 4,
+          })
         }
 
         edit thread = recording.threads[current[place]]
         thread.life.end += 1
         if place == holder or (place == shape.workers and rng.chance(0.5)) {
-          edit activity = thread.activity.get_or_insert(window, Activity { busy: [], ran: 0s, waited: 0s })
+          edit activity =
+            thread.activity.get_or_insert(window, Activity { busy: [], ran: 0s, waited: 0s })
           activity.busy.push(offset)
           activity.ran += if shape.is_light { gap * 6 / 10 } else { gap }
           thread.last_ran = gap * (sample + 1)
