@@ -149,20 +149,41 @@ fn compare_all(recording: Recording, candidates: [Size], max_chance: F64) -> Pai
 
   claim 2 * result.size <= candidates.size * (candidates.size - 1)
 
+  by_window = recording.active_by_window(candidates)
   var pairs = Pairs()
   for at, a in candidates {
     invariant 2 * pairs.size <= at * (2 * candidates.size - at - 1)
 
     spec before = pairs.size
-    for done, b in candidates[at + 1..] {
+    partners = later_partners(recording.threads[a], by_window, at)
+    for done, position in partners {
       invariant pairs.size <= before + done
+      invariant done == 0 or at + done <= partners[done - 1] < candidates.size
 
+      b = candidates[position]
       found = pair.compare(recording, recording.threads[a], recording.threads[b], max_chance)
       if found.verdict is not :separate_phases { pairs[(a, b)] = found }
     }
   }
 
   pairs
+}
+
+// Returns the positions after `at` that were active in a window with the thread. Any other is in a
+// separate phase from it.
+fn later_partners(thread: Thread, by_window: [List<Size>], at: Size) -> List<Size> {
+  claim every index, position in result {
+    position > if index == 0 { at } else { result[index - 1] }
+  }
+
+  var partners = Set<Size>()
+  for window, _ in thread.activity {
+    for position in by_window[window] {
+      if position > at { partners.add(position) }
+    }
+  }
+
+  partners.keys().sorted()
 }
 
 pub fn pair_of(pairs: Pairs, a: Size, b: Size) -> Pair? { pairs.get((min(a, b), max(a, b))) }

@@ -2,8 +2,8 @@
 // in the recording.
 import ./analysis { Group, are_distinct }
 import ./mutexes_spec {
-  busy_by_sample, has_all, has_outranking_waiter, in_use, is_first_that_fits, is_measured,
-  is_most_spare, is_never_let_go, is_safe, is_waiter, is_waiting, waiting_at, waiting_by_sample,
+  busy_by_sample, has_outranking_waiter, in_use, is_first_that_fits, is_measured, is_most_spare,
+  is_never_let_go, is_safe, is_waiter, is_waiting, waiting_at, waiting_by_sample,
   was_quiet_for_a_second, was_slept_on, were_mostly_waiting, while_in_use,
 }
 import ./recording { Recording, Thread, Wait }
@@ -21,10 +21,14 @@ pub type Advice = stuck | group(Size) | spare(Size)
 
 pub data Mutex {
   address: Int,
-  waiters: List<Size>,
+  waiters: List<Size>,   // In order.
   samples_waited: Size,  // The samples in which any thread waited for it.
   total_waiting: Int,    // The number waiting, added up over all of the samples.
   advice: Advice,
+}
+
+pub fn Mutex.has_waiter(self, thread: Size) -> Bool {
+  @waiters.get(@waiters.partition_point(waiter => waiter < thread)) == thread
 }
 
 type Hold = broken | possible | certain
@@ -145,42 +149,42 @@ fn measure(recording: Recording, groups: [Group], address: Int, waiters: [Size])
   }
 }
 
+// How many were waiting at one sample. `last` is the number of the last waiter that was counted, so
+// that none is counted twice.
+data Count { threads: Int = 0, last: Int = -1 }
+
 // Returns how many were waiting at each sample of the watch.
 fn count_waiting(recording: Recording, address: Int, waiters: [Size]) -> List<Int> {
   claim result == waiting_by_sample(recording, address, waiters)
 
-  var waiting = List.filled(recording.samples(), 0)
+  var counts = List.filled(recording.samples(), Count {})
   for done, waiter in waiters {
-    invariant every sample, threads in waiting {
-      threads == waiting_at(recording, address, waiters[..done], sample)
+    invariant counts.size == recording.samples()
+    invariant every sample, count in counts {
+      count.last < done and count.threads == waiting_at(recording, address, waiters[..done], sample)
     }
 
-    add_marks(edit waiting, mark_waits(recording.threads[waiter].waits, address, waiting.size))
+    count_waiter(edit counts, done, recording.threads[waiter].waits, address)
   }
 
-  waiting
+  counts.map(count => count.threads)
 }
 
-fn mark_waits(waits: [Wait], address: Int, samples: Size) -> List<Bool> {
-  claim result.size == samples
-  claim every sample, mark in result { mark == is_waiting(waits, address, sample) }
+// This visits only the samples in which it waited, since most waiters may live for few of them.
+fn count_waiter(edit counts: [Count], number: Size, waits: [Wait], address: Int) {
+  claim every sample, count in counts {
+    if is_waiting(waits, address, sample) and (old counts)[sample].last != number {
+      count.threads == (old counts)[sample].threads + 1 and count.last == number
+    } else {
+      count == (old counts)[sample]
+    }
+  }
 
-  var marks = List.filled(samples, false)
   for wait in waits {
-    if wait.mutex == address { marks[wait.start..wait.end].fill(true) }
-  }
-
-  marks
-}
-
-fn add_marks(edit counts: [Int], marks: [Bool]) {
-  require marks.size == counts.size
-  claim every at, count in counts {
-    count == (old counts)[at] + if marks[at] { 1 } else { 0 }
-  }
-
-  for at, mark in marks {
-    if mark { counts[at] += 1 }
+    if wait.mutex != address { continue }
+    for edit count in counts[wait.start..wait.end] {
+      if count.last != number { count = Count { threads: count.threads + 1, last: number } }
+    }
   }
 }
 
@@ -204,7 +208,7 @@ fn advise(
     return :stuck
   }
 
-  if groups.find_where(group => count_covered(group, waiters) == waiters.size) is some(index) {
+  if groups.find_where(group => waiters.all(waiter => group.members.has(waiter))) is some(index) {
     return :group(index)
   }
 
@@ -217,12 +221,6 @@ pub fn any_outranks_watcher(recording: Recording, waiters: [Size]) -> Bool {
   claim result == has_outranking_waiter(recording, waiters)
 
   waiters.any(waiter => recording.threads[waiter].outranks_watcher)
-}
-
-pub fn count_covered(group: Group, waiters: [Size]) -> Size {
-  claim (result == waiters.size) == has_all(group, waiters)
-
-  waiters.count(waiter => group.members.has(waiter))
 }
 
 // A thread that's waiting at the end, and hasn't run for a second, has waited all through it.
@@ -270,10 +268,11 @@ fn waiting_in_use(recording: Recording, waiters: [Size], waiting: [Int]) -> List
   claim result == in_use(recording, waiters, waiting)
 
   var is_busy = List<Bool>()
-  for index in 0..recording.windows.size {
+  for index, positions in recording.active_by_window(waiters) {
     invariant is_busy == busy_by_sample(recording, waiters, index)
 
-    is_busy.append(usage.mark_busy_samples(recording, waiters, index))
+    active = positions.map(position => waiters[position])
+    is_busy.append(usage.mark_busy_samples(recording, active, index))
   }
 
   var kept = List<Int>()

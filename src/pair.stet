@@ -32,7 +32,9 @@ pub fn compare(recording: Recording, first: Thread, second: Thread, max_chance: 
   claim if never_interleave(first, second) { result.verdict is :separate_phases }
 
   var overlaps = List<Overlap>(), phase_changes = 0
-  for window, a in first.activity {
+  briefer = if first.activity.size <= second.activity.size { first } else { second }
+  for window, _ in briefer.activity {
+    a = first.activity.get(window) else continue
     b = second.activity.get(window) else continue
     if a.busy.is_empty() or b.busy.is_empty() { continue }
     match overlap.find(a.busy, b.busy, recording.windows[window].samples) {

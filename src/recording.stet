@@ -79,6 +79,27 @@ pub fn Recording.samples(self) -> Int {
   @samples_taken
 }
 
+pub spec fn is_active(recording: Recording, thread: Size, window: Size) -> Bool {
+  recording.threads.get(thread) is some(found) and found.activity.has(window)
+}
+
+// Lists, for each window, the positions in `threads` of those that did anything in it.
+pub fn Recording.active_by_window(self, threads: [Size]) -> List<List<Size>> {
+  claim result.size == @windows.size
+  claim every window, active in result {
+    every position, thread in threads {
+      if is_active(self, thread, window) { active.has(position) }
+    }
+  }
+
+  var by_window = List.filled(@windows.size, List<Size>())
+  for position, thread in threads {
+    for window, _ in @threads[thread].activity { by_window[window].push(position) }
+  }
+
+  by_window
+}
+
 pub fn Thread.busy_samples(self) -> Int {
   claim result == @activity.values().sum(activity => activity.busy.size)
 

@@ -162,7 +162,7 @@ fn finding(recording: Recording, found: Analysis, listed: [Mutex], thread: Size)
 
   its_standing = standing.of(recording, recording.threads[thread])
   if its_standing is not :outranks_watcher
-      and listed.find_where(mutex => mutex.waiters.has(thread)) is some(index) {
+      and listed.find_where(mutex => mutex.has_waiter(thread)) is some(index) {
     return "waits for mutex {index + 1}"
   }
 
@@ -232,7 +232,7 @@ fn describe_group(
 fn describe_cover(listed: [Mutex], group: Group) -> Text {
   var text = ""
   for index, mutex in listed {
-    covered = mutexes.count_covered(group, mutex.waiters)
+    covered = group.members.count(member => mutex.has_waiter(member))
     if 0 < covered < mutex.waiters.size {
       text += "  Partial:   that covers only {covered} of the {mutex.waiters.size} waiters of mutex {index + 1}.\n"
     }
