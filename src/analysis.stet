@@ -192,60 +192,89 @@ fn are_rivals(pairs: Pairs, a: Size, b: Size) -> Bool {
   a != b and pair_of(pairs, a, b) is some(found) and found.verdict is :rivals
 }
 
-// Takes the largest group that it can find, again and again, from the threads that are left.
+// The thread with this rank gathered this many members, when it last tried.
+data Offer { size: Size, rank: Size }
+
+fn is_better(a: Offer, b: Offer) -> Bool { (-a.size, a.rank) < (-b.size, b.rank) }
+
+// Takes the largest group that any thread gathers, again and again, from the threads that are left.
+// Taking one can only change what its members' rivals gather, so only they try again.
 fn find_groups(recording: Recording, candidates: [Size], pairs: Pairs) -> List<Group> {
   claim every group in result { is_group(recording, pairs, candidates, group) }
   claim are_disjoint(result)
 
-  var groups = List<Group>(), left = most_rivals_first(candidates, pairs)
-  while largest_group(recording, left, pairs) is some(group) {
+  ranking = rank_rivals(candidates, pairs)
+  var groups = List<Group>(), left = Set.of(candidates), offers = Heap<Offer>()
+  add_offers(edit offers, ranking.threads, ranking, left, pairs)
+  while offers.pop(is_better) is some(offer) {
     invariant are_disjoint(groups)
+    invariant every thread in left { candidates.has(thread) }
     invariant every earlier in groups {
       every thread in left { not earlier.members.has(thread) }
     }
 
-    left.retain(thread => not group.members.has(thread))
-    groups.push(group)
+    seed = ranking.threads[offer.rank]
+    if not left.has(seed) { continue }
+
+    // If the size has changed, the seed has made another offer since.
+    members = gather_rivals(seed, ranking.rivals[seed], left, pairs)
+    if members.size != offer.size or members.size < 2 { continue }
+    if not usage.stay_near_one(recording, members) { continue }
+
+    for member in members { _ = left.swap_remove(member) }
+    affected = Set.of(members.flat_map(member => copy ranking.rivals[member])).keys()
+    add_offers(edit offers, affected, ranking, left, pairs)
+    groups.push(Group { members, usage: usage.measure(recording, members) })
   }
 
   groups
 }
 
-// Leaves out the threads that have no rival.
-fn most_rivals_first(threads: [Size], pairs: Pairs) -> List<Size> {
-  claim every thread in result { threads.has(thread) }
+// The threads that have a rival, with the most rivals first. A thread's rank is its position, and
+// its rivals are in that order too.
+data Ranking { threads: List<Size>, ranks: Map<Size, Size>, rivals: Map<Size, List<Size>> }
 
-  threads
-    .map(a => (a, threads.count(b => are_rivals(pairs, a, b))))
-    .filter(((_, rivals)) => rivals > 0)
-    .sorted_by(((_, rivals)) => -rivals)
-    .map(((thread, _)) => thread)
-}
-
-fn largest_group(recording: Recording, threads: [Size], pairs: Pairs) -> Group? {
-  claim if result is some(group) { is_group(recording, pairs, threads, group) }
-
-  var best: Group? = none
-  for seed in threads {
-    members = gather_rivals(seed, threads, pairs)
-    if members.size <= (best?.members.size else 1) { continue }
-    used = usage.measure(recording, members)
-    if used.stays_near_one() { best = Group { members, usage: used } }
+fn rank_rivals(candidates: [Size], pairs: Pairs) -> Ranking {
+  var rivals = Map<Size, List<Size>>(), ranks = Map<Size, Size>()
+  for (a, b), found in pairs {
+    if found.verdict is not :rivals { continue }
+    rivals.get_or_insert(a, []).push(b)
+    rivals.get_or_insert(b, []).push(a)
   }
 
-  best
+  threads =
+    candidates.filter(thread => rivals.has(thread)).sorted_by(thread => -rivals[thread].size)
+  for rank, thread in threads { ranks[thread] = rank }
+  for thread in threads { rivals[thread].sort_by(rival => ranks[rival]) }
+  Ranking { threads, ranks, rivals }
 }
 
-// Starts from `seed`, and adds each thread that's a rival of all those so far.
-fn gather_rivals(seed: Size, threads: [Size], pairs: Pairs) -> List<Size> {
+fn add_offers(
+  edit offers: Heap<Offer>,
+  seeds: [Size],
+  ranking: Ranking,
+  left: Set<Size>,
+  pairs: Pairs,
+) {
+  for seed in seeds {
+    if not left.has(seed) { continue }
+    size = gather_rivals(seed, ranking.rivals[seed], left, pairs).size
+    offers.push(Offer { size, rank: ranking.ranks[seed] }, is_better)
+  }
+}
+
+// Starts from `seed`, and adds each of its rivals that's left, and is a rival of all those so far.
+fn gather_rivals(seed: Size, rivals: [Size], left: Set<Size>, pairs: Pairs) -> List<Size> {
   claim are_all_rivals(pairs, result) and are_distinct(result)
-  claim every member in result { member == seed or threads.has(member) }
+  claim every member in result { member == seed or left.has(member) }
 
   var members: List<Size> = [seed]
-  for thread in threads {
+  for thread in rivals {
     invariant are_distinct(members)
 
-    if members.all(member => are_rivals(pairs, member, thread)) { members.push(thread) }
+    if left.has(thread) and members.all(member => are_rivals(pairs, member, thread)) {
+      members.push(thread)
+    }
   }
 
   members.sorted()

@@ -1,9 +1,9 @@
 // Measures how much of the processors a set of threads used together, and what that implies.
 import ./procfs { Cause }
-import ./recording { Recording, Wait, Window, processors }
+import ./recording { Recording, Wait, Window, is_active, processors }
 import ./usage_spec {
-  adds_up, is_any_busy, members_working, samples_at_work, samples_busy, samples_during, time_asleep,
-  time_run, time_together,
+  adds_up, apart_adds_nothing, is_any_busy, members_working, one_is_alone, samples_at_work,
+  samples_busy, samples_during, time_asleep, time_run, time_together,
 }
 
 // A thread is worth keeping if it adds at least this share of one thread's speed.
@@ -45,26 +45,8 @@ pub fn measure(recording: Recording, members: [Size]) -> Usage {
     result.waits.job == 0
   }
 
-  var usage = Usage {}, at_work = List<Size>(), window_start: Size = 0
-  for index, window in recording.windows {
-    invariant adds_up(usage, time_together(recording, members, index))
-    invariant window_start == recording.windows[..index].sum(each => each.samples)
-    invariant if usage.length > 0s { usage.busy_samples >= 1 }
-    invariant at_work == samples_at_work(time_together(recording, members, index))
-    invariant at_work.is_sorted() and every sample in at_work { sample < window_start }
-
-    if count_working(recording, members, index) >= 2 {
-      ran = total_ran(recording, members, index)
-      busy = find_busy_samples(recording, members, index)
-      usage.add(window, ran, busy.size)
-      if not has_stopped_work(ran, window.length) {
-        at_work.append(busy.map(sample => window_start + sample))
-      }
-    }
-
-    window_start += window.samples
-  }
-
+  (used, at_work) = measure_use(recording, members)
+  var usage = used
   usage.waits = Waits {
     turn: count_asleep(recording, members, at_work, :turn),
     job: count_asleep(recording, members, at_work, :job),
@@ -72,6 +54,87 @@ pub fn measure(recording: Recording, members: [Size]) -> Usage {
   }
 
   usage
+}
+
+// This is quicker than `measure`, which goes through all of the members' sleep.
+pub fn stay_near_one(recording: Recording, members: [Size]) -> Bool {
+  claim every usage: Usage {
+    if adds_up(usage, time_together(recording, members, recording.windows.size)) {
+      result == is_steady(usage)
+    }
+  }
+
+  measure_use(recording, members).0.stays_near_one()
+}
+
+// Returns all but the waits, and the samples in which the group was at work.
+fn measure_use(recording: Recording, members: [Size]) -> (Usage, List<Size>) {
+  spec together = time_together(recording, members, recording.windows.size)
+  claim adds_up(result.0, together)
+  claim if result.0.length > 0s { result.0.busy_samples >= 1 }
+  claim result.1 == samples_at_work(together) and result.1.is_sorted()
+
+  (first, end) = bound_time_together(recording, members)
+  proof apart_adds_nothing(recording, members, 0, first)
+
+  var usage = Usage {}, at_work = List<Size>()
+  for index in first..end {
+    invariant adds_up(usage, time_together(recording, members, index))
+    invariant if usage.length > 0s { usage.busy_samples >= 1 }
+    invariant at_work == samples_at_work(time_together(recording, members, index))
+    invariant at_work.is_sorted()
+    invariant every sample in at_work {
+      sample < recording.windows[..index].sum(each => each.samples)
+    }
+
+    if count_working(recording, members, index) < 2 { continue }
+
+    window = recording.windows[index]
+    ran = total_ran(recording, members, index)
+    busy = find_busy_samples(recording, members, index)
+    usage.add(window, ran, busy.size)
+    if not has_stopped_work(ran, window.length) {
+      at_work.append(busy.map(sample => recording.starts[index] + sample))
+    }
+  }
+
+  proof apart_adds_nothing(recording, members, end, recording.windows.size)
+  (usage, at_work)
+}
+
+// Returns a range of windows that holds all of the members' time together. It takes two to be
+// together, so this leaves out the member with the most activity, which may outlive the rest by
+// far.
+fn bound_time_together(recording: Recording, members: [Size]) -> (Size, Size) {
+  claim result.0 <= result.1 <= recording.windows.size
+  claim every index in 0..recording.windows.size {
+    result.0 <= index < result.1 or members_working(recording, members, index) < 2
+  }
+
+  longest =
+    members.find_max_by(member => recording.threads[member].activity.size) else return (0, 0)
+  var first = recording.windows.size, end: Size = 0
+  for at, member in members {
+    invariant every other in 0..at {
+      every index in 0..recording.windows.size {
+        other == longest or first <= index < end or not is_active(recording, members[other], index)
+      }
+    }
+
+    if at == longest { continue }
+    for index, _ in recording.threads[member].activity {
+      first = min(first, index)
+      end = max(end, index + 1)
+    }
+  }
+
+  prove every index in 0..recording.windows.size {
+    first <= index < end or members_working(recording, members, index) < 2
+  } by {
+    if not (first <= index < end) { one_is_alone(recording, members, longest, index) }
+  }
+
+  (min(first, end), min(end, recording.windows.size))
 }
 
 fn count_working(recording: Recording, members: [Size], index: Size) -> Size {
