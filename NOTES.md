@@ -78,4 +78,4 @@ Rule 19 goes by what the samples see: a waiter that's seen to wake is taken to s
 - `--pairs` leaves out pairs in separate phases, and threads that were set aside.
 - Each thread takes two open files. If the system's limit is too low for that, the watch fails and says so.
 - A sample takes a few microseconds for each thread, and a few more for each that has just fallen asleep, so a process with thousands gets fewer samples than `--every` asks for.
-- The time to write the report grows with the square of the number of threads that worked. For 14,000 it's about 5 s.
+- The time to write the report grows in step with the watch, however often threads are replaced. An hour of four workers takes about a second. It grows little faster than the window, and with the square of the number of threads that work in one window.

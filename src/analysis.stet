@@ -1,6 +1,6 @@
 // Finds the groups of threads that take turns. Threads are named by their position in the
 // recording.
-import ./pair { Pair, never_interleave, passes }
+import ./pair { Pair, Verdict, never_interleave, passes }
 import ./recording { Recording, Thread }
 import ./standing { could_run_freely, may_be_compared }
 import ./usage { Usage, is_steady }
@@ -14,7 +14,15 @@ pub type Pairs = Map<(Size, Size), Pair>
 
 pub data Group { members: List<Size>, usage: Usage }
 
-pub data Analysis { max_chance: F64, pairs: Pairs, groups: List<Group> }
+pub data Analysis {
+  max_chance: F64,
+  pairs: Pairs,
+  groups: List<Group>,
+
+  // These say the same by thread, since a report may have very many.
+  verdicts: Map<Size, List<Verdict>>,
+  group_of: Map<Size, Size>,
+}
 
 spec fn possible_pairs(recording: Recording) -> Int {
   threads = recording.threads.count(thread => may_be_compared(recording, thread))
@@ -117,7 +125,32 @@ pub fn analyze(recording: Recording) -> Analysis {
   max_chance = max_total_chance / F64(max(pair_count, 1))
   prove max_chance > 0.0
   pairs = compare_all(recording, candidates, max_chance)
-  Analysis { max_chance, groups: find_groups(recording, candidates, pairs), pairs }
+  groups = find_groups(recording, candidates, pairs)
+  Analysis {
+    max_chance,
+    verdicts: list_verdicts(pairs),
+    group_of: index_members(groups),
+    pairs,
+    groups,
+  }
+}
+
+fn list_verdicts(pairs: Pairs) -> Map<Size, List<Verdict>> {
+  var verdicts = Map<Size, List<Verdict>>()
+  for (a, b), found in pairs {
+    for thread in [a, b] { verdicts.get_or_insert(thread, []).push(found.verdict) }
+  }
+
+  verdicts
+}
+
+fn index_members(groups: [Group]) -> Map<Size, Size> {
+  var group_of = Map<Size, Size>()
+  for index, group in groups {
+    for member in group.members { group_of[member] = index }
+  }
+
+  group_of
 }
 
 pub fn find_candidates(recording: Recording) -> List<Size> {

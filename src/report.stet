@@ -84,7 +84,7 @@ fn was_seen_too_little(recording: Recording, pairs: Pairs) -> Bool {
 fn may_hide_slow_turns(recording: Recording, found: Analysis) -> Bool {
   candidates = analysis.find_candidates(recording)
   candidates.any(a => {
-    not found.groups.any(group => group.members.has(a))
+    not found.group_of.has(a)
       and candidates.any(b => a != b and analysis.pair_of(found.pairs, a, b) is none)
   })
 }
@@ -96,9 +96,7 @@ fn may_hide_turns_by_queuing(recording: Recording, found: Analysis) -> Bool {
   is_any_starved or analysis.find_candidates(recording).any(index => {
     thread = recording.threads[index]
     queued = standing.time_queued(recording, thread)
-    queued * 10 >= thread.ran()
-      and queued * 100 >= length
-      and not found.groups.any(group => group.members.has(index))
+    queued * 10 >= thread.ran() and queued * 100 >= length and not found.group_of.has(index)
   })
 }
 
@@ -156,9 +154,7 @@ fn thread_row(recording: Recording, found: Analysis, listed: [Mutex], index: Siz
 }
 
 fn finding(recording: Recording, found: Analysis, listed: [Mutex], thread: Size) -> Text {
-  if found.groups.find_where(group => group.members.has(thread)) is some(index) {
-    return "group {index + 1}"
-  }
+  if found.group_of.get(thread) is some(index) { return "group {index + 1}" }
 
   its_standing = standing.of(recording, recording.threads[thread])
   if its_standing is not :outranks_watcher
@@ -171,22 +167,17 @@ fn finding(recording: Recording, found: Analysis, listed: [Mutex], thread: Size)
     :confined => "confined to one processor"
     :starved => "mostly waiting for a processor"
     :seldom_busy => "seldom busy"
-    :candidate => why_ungrouped(found.pairs, thread, recording.threads.size)
+    :candidate => why_ungrouped(found, thread)
   }
 }
 
-fn why_ungrouped(pairs: Pairs, thread: Size, threads: Size) -> Text {
-  var verdicts = List<Verdict>()
-  for other in 0..threads {
-    if analysis.pair_of(pairs, thread, other) is some(pair) { verdicts.push(pair.verdict) }
-  }
-
+fn why_ungrouped(found: Analysis, thread: Size) -> Text {
+  verdicts = found.verdicts.get(thread) else return "nothing to compare in its phases"
   rivals = verdicts.count(verdict => verdict is :rivals)
   if rivals > 0 {
     return "has {rivals.with_noun("rival", "rivals")}, but fits no group"
   }
 
-  if verdicts.is_empty() { return "nothing to compare in its phases" }
   if 2 * verdicts.count(needs_more_time) > verdicts.size { return "too little evidence" }
   "often busy alongside others"
 }
@@ -273,8 +264,8 @@ fn describe_speed(used: Usage, threads: Size) -> Text {
 
 fn describe_overlap(pairs: Pairs, members: [Size]) -> Text {
   var inside = List<Pair>()
-  for (a, b), pair in pairs {
-    if members.has(a) and members.has(b) { inside.push(pair) }
+  for at, a in members {
+    for b in members[at + 1..] { inside.push(pairs[(a, b)]) }
   }
 
   var expected = 0.0, worst_ratio = 0.0, worst_chance = 0.0
