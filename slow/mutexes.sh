@@ -22,10 +22,14 @@ beyond_keeping() { awk '/Keep: +[0-9]/ { sum += $4 - $2 } END { print sum + 0 }'
 watch 10s tight 8 2000 0
 expect 1 '^Mutex'
 if grep -q 'has 7 waiters' out; then waiters=7 spare=6; else waiters=8 spare='[67]'; fi
-advice="at least $spare of" finding='waits for mutex 1'
-if grep -q '^Group 1: 8 threads' out; then advice='all of .* group 1' finding='group 1'; fi
+waiter_row="^ *($(sed -n 's/^Mutex 1: .*(\(.*\))\.$/\1/p' out | tr ' ' '|')) +worker .*"
+advice="at least $spare of"
+if [ "$(grep -cE "$waiter_row group 1\$" out)" = "$waiters" ]; then advice='all of .* group 1'; fi
 expect_mutex 1 "$waiters" '9[6-9]|100' '6\.[5-9]|7\.0' "$advice"
-expect "$waiters" "worker .* $finding\$"
+
+# A group may have only some of the threads, and the other waiters are then named for the mutex.
+expect "$waiters" "$waiter_row (group [0-9]|waits for mutex 1)\$"
+expect "$(awk '/^Group / { sum += $3 } END { print sum + 0 }' out)" 'worker .* group [0-9]$'
 
 watch 10s part 8 2000 1500
 expect 1 '^No group'
