@@ -11,21 +11,21 @@
 5. A reported group's combined use stays near one processor.
 6. I'm never told to keep no threads, or more than the group has.
 7. Watching a program never changes or stops it.
-8. Time that my threads spend waiting on something other than a lock is never taken for time that one thread would save.
+8. Time that a group's threads spend waiting on something other than a lock, while another of them works, is never taken for time that one thread would save.
 9. Waiting for a futex, a file lock or a System V semaphore never makes a thread seem worth keeping.
 10. The first line never shows less use than the threads in the table had between them.
 11. The kernel's rounding alone is never put down to unseen threads, however short the watch.
 12. A warning never changes who's in a group, its speed or the number to keep.
 13. A thread that's confined to one processor, or mostly waiting for one, is never named as a waiter and adds to no mutex's figures.
 14. K threads are called spare only if at least K were waiting at once in nine tenths of the samples in use. A mutex's waiters are never all called spare.
-15. No other kind of sleep counts as waiting for a mutex, so an idle pool is never blamed.
+15. No other kind of sleep counts as waiting for a mutex, so a pool that's idle on a condition variable, a semaphore or a pipe has no mutex listed for that. One that waits for its jobs while it holds a mutex does.
 16. The total never changes anything that's printed above it.
 17. A group whose waits couldn't be seen never adds to the total.
 18. A thread that outranks the watcher is never in a group, and never adds to the total.
 19. A mutex that's waited for and never let go, all through the watch's second half, has no spare waiters.
 20. The total is at least the largest piece of advice, and never adds up advice that shares a thread, or whose threads never lived at the same time.
 
-Rules 8 and 9 go by the rule on sleep: all sleep on a futex, a file lock or a System V semaphore is waiting for a turn, even if it's really a rest, and any other sleep is part of the job.
+Rules 8 and 9 go by the rule on sleep: all sleep on a futex, a file lock or a System V semaphore is waiting for a turn, even if it's really a rest, and any other sleep is part of the job. Sleep that all of a group's threads do at once counts for nothing, even if it's part of the job.
 
 Rules 13 to 15 go by the rule on mutexes: a thread waits for one when it's asleep in a plain futex wait for the value 2, or on a futex lock that inherits priority. Any other sleep that makes the same call, as musl's condition variables do, counts too.
 
