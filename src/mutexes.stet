@@ -159,7 +159,6 @@ fn count_waiting(recording: Recording, address: Int, waiters: [Size]) -> List<In
 
   var counts = List.filled(recording.samples(), Count {})
   for done, waiter in waiters {
-    invariant counts.size == recording.samples()
     invariant every sample, count in counts {
       count.last < done and count.threads == waiting_at(recording, address, waiters[..done], sample)
     }

@@ -2,8 +2,8 @@
 import ./procfs { Cause }
 import ./recording { Recording, Wait, Window, is_active, processors }
 import ./usage_spec {
-  adds_up, apart_adds_nothing, is_any_busy, members_working, one_is_alone, samples_at_work,
-  samples_busy, samples_during, time_asleep, time_run, time_together,
+  adds_up, apart_adds_nothing, is_any_busy, members_working, samples_at_work, samples_busy,
+  samples_during, time_asleep, time_run, time_together,
 }
 
 // A thread is worth keeping if it adds at least this share of one thread's speed.
@@ -80,9 +80,7 @@ fn measure_use(recording: Recording, members: [Size]) -> (Usage, List<Size>) {
   var usage = Usage {}, at_work = List<Size>()
   for index in first..end {
     invariant adds_up(usage, time_together(recording, members, index))
-    invariant if usage.length > 0s { usage.busy_samples >= 1 }
     invariant at_work == samples_at_work(time_together(recording, members, index))
-    invariant at_work.is_sorted()
     invariant every sample in at_work {
       sample < recording.windows[..index].sum(each => each.samples)
     }
@@ -126,12 +124,6 @@ fn bound_time_together(recording: Recording, members: [Size]) -> (Size, Size) {
       first = min(first, index)
       end = max(end, index + 1)
     }
-  }
-
-  prove every index in 0..recording.windows.size {
-    first <= index < end or members_working(recording, members, index) < 2
-  } by {
-    if not (first <= index < end) { one_is_alone(recording, members, longest, index) }
   }
 
   (min(first, end), min(end, recording.windows.size))

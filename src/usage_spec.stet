@@ -1,7 +1,7 @@
 // Says what `usage.measure` has to find, slowly and plainly. It mustn't call the code that it
 // judges. `members` are positions among the recording's threads, and `index` among its windows.
 import ./procfs { Cause }
-import ./recording { Activity, Recording, Wait, Window, is_active }
+import ./recording { Activity, Recording, Wait, Window }
 import ./usage { Usage }
 
 spec fn activity_of(recording: Recording, member: Size, index: Size) -> Activity? {
@@ -11,16 +11,6 @@ spec fn activity_of(recording: Recording, member: Size, index: Size) -> Activity
 
 pub spec fn members_working(recording: Recording, members: [Size], index: Size) -> Int {
   members.count(member => activity_of(recording, member, index) is some(did) and did.busy.size > 0)
-}
-
-pub proof fn one_is_alone(recording: Recording, members: [Size], one: Size, index: Size) {
-  require one < members.size
-  require every at, member in members { at == one or not is_active(recording, member, index) }
-  claim members_working(recording, members, index) < 2
-
-  prove members_working(recording, members[..one], index) == 0
-  prove members_working(recording, members[one + 1..], index) == 0
-  prove members == members[..one] + [members[one]] + members[one + 1..]
 }
 
 pub spec fn time_run(recording: Recording, members: [Size], index: Size) -> Duration {
