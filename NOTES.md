@@ -29,7 +29,7 @@ Rules 8 and 9 go by the rule on sleep: all sleep on a futex, a file lock or a Sy
 
 Rules 13 to 15 go by the rule on mutexes: a thread waits for one when it's asleep in a plain futex wait for the value 2, or on a futex lock that inherits priority. Any other sleep that makes the same call, as musl's condition variables do, counts too.
 
-Rule 19 goes by what the samples see: a waiter that's seen to wake is taken to show that the mutex was let go, even if it only had a signal or its process was stopped.
+Rule 19 goes by what can be seen from outside. The mutex is taken to have been let go if a sample finds that a waiter has left, or if every thread that waited throughout has woken at some time. Signals, or stopping the process, can look the same.
 
 ## Other rules
 - "Far less often than chance" is at most half as often.
@@ -71,7 +71,7 @@ Rule 19 goes by what the samples see: a waiter that's seen to wake is taken to s
 - A waiter that's busy at only the first of a sample's two reads still puts its mutex in use.
 - A waiter "ran" in the last second if a sample in it found the thread busy, ended or with more running time, or if it was found in that second, after the watch began.
 - The watch's second half goes by time. Any thread's wait in it counts toward a mutex being stuck or not, even that of a thread which is left out of the waiters.
-- A waiter that wakes, and is waiting again by the next sample, hasn't ended its wait. But the thread that waits through the second half has to do so without waking. If each of them woke, the mutex may have been let go and taken again at once, so that rule only leaves it with no spare waiters.
+- A waiter that wakes, and is waiting again by the next sample, may have found the mutex let go and taken again, or only had a signal. If that happens in the second half, the rule on that half doesn't make the mutex stuck. It still has no spare waiters, so long as one thread slept through the half.
 - A process is ending once all of its threads have been killed or have begun to exit, however long the rest takes. A wait that ends in the two samples before that is put down to it too.
 - Once the kernel has refused to show what a live thread waits for, it isn't asked again. Mutexes that were seen before that are still listed. If no thread sleeps, nothing is refused.
 - For the total, a moment is a sample, and a thread is alive from the first sample after it's found until one finds that it has ended. Two mutexes share a thread even if it has ended.

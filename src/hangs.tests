@@ -87,7 +87,7 @@ fn start_waiting(id: Int) {
   show_on_futex(id, 0s, 0x4040)
 }
 
-test "a mutex that's never let go in the second half is stuck, and no other loses its advice" (
+test "a mutex that's never let go in the second half has no spare waiters, and any other has" (
   drawn: Drawn,
 ) with Random = FakeRandom { seed: drawn.seed } {
   set_time_limit(120s)
@@ -106,7 +106,8 @@ test "a mutex that's never let go in the second half is stuck, and no other lose
     at >= 20 and event is :gets_it_and_works | :gets_it_and_ends
   })
 
+  was_signaled = drawn.events.any(((at, event)) => at >= 20 and event is :is_signaled)
   expect text.contains("Mutex 1: 0x4040 ")
-  expect text.contains("it's stuck") == (drawn.is_long and not was_let_go)
+  expect text.contains("it's stuck") == (drawn.is_long and not was_let_go and not was_signaled)
   expect text.contains("In all, at least ") == was_let_go
 }

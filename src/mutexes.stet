@@ -3,8 +3,8 @@
 import ./analysis { Group, are_distinct }
 import ./mutexes_spec {
   busy_by_sample, has_outranking_waiter, in_use, is_first_that_fits, is_measured, is_most_spare,
-  is_never_let_go, is_safe, is_waiter, is_waiting, waiting_at, waiting_by_sample,
-  was_quiet_for_a_second, was_slept_on, were_mostly_waiting, while_in_use,
+  is_never_let_go, is_safe, is_waiter, is_waiting, none_woke, waiting_at, waiting_by_sample,
+  was_quiet_for_a_second, were_mostly_waiting, while_in_use,
 }
 import ./recording { Recording, Thread, Wait }
 import ./standing
@@ -233,28 +233,25 @@ fn is_quiet(recording: Recording, waiters: [Size], waiting: [Int]) -> Bool {
     and waiters.all(waiter => recording.threads[waiter].last_ran <= quiet_from)
 }
 
-// Says whether the mutex was held all through the watch's second half. That's only `possible` if
-// each thread that waited throughout woke between samples, whether to a signal or to an unlock.
+// Says whether the mutex was held all through the watch's second half. A waiter that woke between
+// samples may have found it let go and taken again, or only had a signal, so that leaves it
+// possible.
 fn find_hold(recording: Recording, address: Int) -> Hold {
   claim (result is not :broken) == is_never_let_go(recording, address)
   claim (result is :certain)
-    == (is_never_let_go(recording, address) and was_slept_on(recording, address))
+    == (is_never_let_go(recording, address) and none_woke(recording, address))
 
   (start, end) = (recording.halfway, recording.samples() - recording.samples_ending)
-  if any_wait(recording, address, wait => start < wait.end < end) { return :broken }
-  if any_wait(
+  slept_through = any_wait(
     recording,
     address,
     wait => max(wait.start, wait.last_woken) <= start and wait.end >= end,
-  ) {
-    return :certain
+  )
+  if not slept_through or any_wait(recording, address, wait => start < wait.end < end) {
+    return :broken
   }
 
-  if any_wait(recording, address, wait => wait.start <= start and wait.end >= end) {
-    :possible
-  } else {
-    :broken
-  }
+  if any_wait(recording, address, wait => wait.last_woken > start) { :possible } else { :certain }
 }
 
 // Even a thread that's left out of the waiters shows whether the mutex is let go.

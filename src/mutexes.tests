@@ -188,3 +188,15 @@ test "the hold has to cover all of the second half, in which any thread's wait c
   recording.threads[0].last_ran = 2s  // This keeps the rule on the last second out of it.
   expect are_stuck(recording) == [start == 500 and end == 500]
 }
+
+// Its count of running time is read before it's seen asleep, so the next sample may find more.
+test "a new waiter isn't taken to have woken, just because its count was a sample late" {
+  late_by = each(1, 2)
+  var recording =
+    record_doings(2, 1000, (thread, _) => if thread == 0 { :waiting(0x40) } else { :busy })
+  for sample in 900..1000 {
+    recording.threads[1].add_wait(sample, :turn, 0x40, sample == 900 + late_by)
+  }
+
+  expect are_stuck(recording) == [late_by == 1]
+}

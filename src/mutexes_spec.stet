@@ -77,10 +77,12 @@ spec fn is_unfinished(recording: Recording, wait: Wait) -> Bool {
 }
 
 spec fn spans_second_half(recording: Recording, wait: Wait) -> Bool {
-  wait.start <= recording.halfway and is_unfinished(recording, wait)
+  wait.start <= recording.halfway
+    and wait.last_woken <= recording.halfway
+    and is_unfinished(recording, wait)
 }
 
-// One thread waited for it through the watch's second half, and no wait for it ended in that half.
+// One thread slept on it through the watch's second half, and no wait for it ended in that half.
 pub spec fn is_never_let_go(recording: Recording, address: Int) -> Bool {
   (any thread in recording.threads {
     any wait in thread.waits { wait.mutex == address and spans_second_half(recording, wait) }
@@ -92,13 +94,11 @@ pub spec fn is_never_let_go(recording: Recording, address: Int) -> Bool {
     }
 }
 
-// One thread waited for it through that half without waking.
-pub spec fn was_slept_on(recording: Recording, address: Int) -> Bool {
-  any thread in recording.threads {
-    any wait in thread.waits {
-      wait.mutex == address
-        and spans_second_half(recording, wait)
-        and wait.last_woken <= recording.halfway
+// Nor did any of its waiters wake between two samples of that half.
+pub spec fn none_woke(recording: Recording, address: Int) -> Bool {
+  every thread in recording.threads {
+    every wait in thread.waits {
+      wait.mutex != address or wait.last_woken <= recording.halfway
     }
   }
 }
@@ -123,7 +123,7 @@ pub spec fn is_first_that_fits(
 ) -> Bool {
   is_stuck = was_quiet_for_a_second(recording, waiters, waiting)
     or (is_never_let_go(recording, address)
-      and was_slept_on(recording, address)
+      and none_woke(recording, address)
       and recording.windows.sum(window => window.length) >= 2s)
   match advice {
     :stuck => is_stuck

@@ -130,7 +130,9 @@ pub fn Thread.add_wait(
       and last.cause == cause
       and last.mutex == mutex {
     last.end += 1
-    if is_new_sleep and mutex is not none { last.last_woken = sample }
+
+    // A wait's second sample may only be catching up on the running that came before its first.
+    if is_new_sleep and mutex is not none and sample > last.start + 1 { last.last_woken = sample }
     return
   }
 

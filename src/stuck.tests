@@ -112,16 +112,19 @@ test "a watch that's too short to call it stuck calls none of its waiters spare"
   expect text.ends_with("none of its waiters was shown to be spare.\n\n{nothing}\n")
 }
 
-// Either signals woke them, or a holder that takes the mutex again at once.
-test "if they all wake between samples, it isn't stuck, but none of them is spare" {
+// A holder that takes the mutex again at once wakes each waiter in turn, for too short a time to be
+// seen busy. If only some wake, signals may have done it.
+test "a mutex whose waiters wake between samples isn't stuck, and has spare ones if they all do" {
+  (waking, advice) =
+    each((7, "at least 6 of its waiters are spare"), (6, "none of its waiters was shown"))
   text = report_on_hang(3s, () => {
     for step in 1..30 {
       wait(100ms)
-      show_on_futex(71 + step % 7, 1us * step, 0x4040)
+      show_on_futex(71 + step % waking, 1us * step, 0x4040)
     }
   })
 
-  expect text.ends_with("none of its waiters was shown to be spare.\n\n{nothing}\n")
+  expect text.contains("  Advice:    {advice}")
 }
 
 test "the second half goes by the time, though the first had far fewer samples" {
