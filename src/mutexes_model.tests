@@ -116,7 +116,9 @@ test "the list is the model's" (seed: u64) {
     edit thread = recording.threads[number]
     if role is :confined { thread.fewest_processors = 1 }
     if role is :outranking { thread.outranks_watcher = true }
-    if role is :starved { thread.activity[thread.activity.keys()[0]].waited = 2s }
+    if role is :starved {
+      thread.activity[thread.activity.keys()[0]].waited = made_up.gap * watch.samples + 1ms
+    }
   }
 
   expected = addresses
