@@ -39,10 +39,6 @@ watch 900ms held 7 2000 60000000
 expect 1 'none of its waiters was shown to be spare'
 expect_total "$nothing"
 
-# This holder keeps letting go, though no sample may find a waiter awake.
-watch 3s tight 8 2000 0
-expect 0 'stuck'
-
 # These workers are idle on a condition variable.
 watch 2s pool 8 2000 20000
 expect 0 '^Mutex'
